@@ -1,0 +1,6 @@
+#!/bin/sh
+# Tries the built program, $PROGRAM. It runs in an empty folder.
+set -e
+
+"$PROGRAM" > out
+grep -q 'Melbourne' out
