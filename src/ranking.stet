@@ -1,0 +1,81 @@
+// What a player's results are worth, and the order that this puts the players in.
+import ./calendar { Week }
+import ./tiers { Stage }
+
+const weeks_valid = 52
+pub const results_counted = 18
+
+// A player's position in the tour's list of players.
+pub type PlayerId = Size
+
+pub data Result { week: Week, event: Size, stage: Stage, points: u16 }
+
+// Returns the first Monday on which a result no longer counts. That's the one after the same
+// tournament has been played again.
+pub fn Result.expires(self) -> Week { @week + weeks_valid + 1 }
+
+pub spec fn is_from_past_year(result: Result, monday: Int) -> Bool {
+  1 <= monday - result.week <= 52
+}
+
+// Returns the results that are eligible on the Monday of a week, the most valuable first.
+pub fn best_first(results: [Result], monday: Week) -> List<Result> {
+  claim is_permutation(result, results.filter(each => is_from_past_year(each, monday)))
+  claim every later in 0..result.size {
+    every earlier in 0..later { result[earlier].points >= result[later].points }
+  }
+
+  var eligible = results.filter(each => each.week < monday < each.expires())
+  eligible.sort_with((a, b) => a.points > b.points)
+  eligible
+}
+
+// A player's line in the rankings. The last two fields only settle ties.
+pub data Standing { player: PlayerId, points: Int, best_result: u16, events_played: Size }
+
+pub fn standing(player: PlayerId, results: [Result], monday: Week) -> Standing {
+  claim result.player == player
+  claim result.points == best_first(results, monday).first_items(18).sum(each => Int(each.points))
+
+  eligible = best_first(results, monday)
+  Standing {
+    player,
+    points: eligible.first_items(results_counted).sum(each => Int(each.points)),
+    best_result: eligible.first()?.points else 0,
+    events_played: eligible.size,
+  }
+}
+
+pub fn is_ahead(a: Standing, b: Standing) -> Bool {
+  if a.points != b.points { return a.points > b.points }
+  if a.best_result != b.best_result { return a.best_result > b.best_result }
+  if a.events_played != b.events_played { return a.events_played < b.events_played }
+  a.player < b.player
+}
+
+// Of any two players, exactly one is ahead, and ties never go around in a circle.
+pub proof fn ties_are_consistent(a: Standing, b: Standing, c: Standing) {
+  claim if a.player != b.player { is_ahead(a, b) != is_ahead(b, a) }
+  claim if is_ahead(a, b) and is_ahead(b, c) { is_ahead(a, c) }
+}
+
+// Returns the rankings on the Monday of a week. `records` has each player's results.
+pub fn rank(records: [List<Result>], monday: Week) -> List<Standing> {
+  // Every player has one line, which is worked out from their own results.
+  claim result.size == records.size and result.all_distinct(line => line.player)
+  claim every line in result {
+    line.player < records.size and line == standing(line.player, records[line.player], monday)
+  }
+
+  claim result.sorted((a, b) => is_ahead(a, b))
+
+  // Nobody is ranked below a player with fewer points.
+  claim every lower in 0..result.size {
+    every higher in 0..lower { result[higher].points >= result[lower].points }
+  }
+
+  var lines = List<Standing>()
+  for player, results in records { lines.push(standing(player, results, monday)) }
+  lines.sort_with((a, b) => is_ahead(a, b))
+  lines
+}
