@@ -1,0 +1,132 @@
+// Plays a tournament: its qualifying draw, and then its main draw.
+import random { Rng }
+import ./ranking { PlayerId }
+import ./tennis { Outcome, Score }
+import ./tiers { Stage, Tier }
+
+pub data Match { stage: Stage, winner: PlayerId, loser: PlayerId, score: Score }
+
+// `matches` is in the order of play. Only a tournament that nobody came to has no champion.
+pub data Tournament { champion: PlayerId?, qualifiers: List<PlayerId>, matches: List<Match> }
+
+pub data Finish { player: PlayerId, stage: Stage }
+
+// `entrants` is in the order of the entry list. `play` plays a match between two of them.
+pub fn play_tournament(
+  edit rng: Rng,
+  tier: Tier,
+  entrants: [PlayerId],
+  play: fn(PlayerId, PlayerId, Stage) -> Outcome,
+) -> Tournament {
+  claim (result.champion is none) == entrants.is_empty()
+
+  // Each entrant is either the champion or the loser of one match, and nobody else is either.
+  claim every player: PlayerId {
+    Int(result.champion == player) + losses(result.matches, player) == entrants.count_of(player)
+  }
+
+  direct = min(entrants.size, tier.direct_places())
+  qualifying = knock_out(
+    make_draw(edit rng, entrants[direct..], seeds: 2 * tier.qualifiers),
+    tier.qualifiers,
+    round_of => qualifying_stage(tier.qualifying_draw / round_of),
+    play,
+  )
+
+  field = make_draw(edit rng, entrants[..direct] + qualifying.survivors, seeds: tier.main_draw / 4)
+  main = knock_out(field, 1, main_stage, play)
+  Tournament {
+    champion: main.survivors.first(),
+    qualifiers: qualifying.survivors,
+    matches: qualifying.matches + main.matches,
+  }
+}
+
+// Returns how far each player got.
+pub fn Tournament.finishes(self) -> List<Finish> {
+  claim every player: PlayerId {
+    result.count(finish => finish.player == player)
+      == Int(@champion == player) + losses(@matches, player)
+  }
+
+  var finishes = @matches.map(played => Finish { player: played.loser, stage: played.stage })
+  if @champion is some(player) { finishes.push(Finish { player, stage: :title }) }
+  finishes
+}
+
+spec fn losses(matches: [Match], player: PlayerId) -> Int {
+  matches.count(played => played.loser == player)
+}
+
+// The seeds keep their positions, and everyone else's is drawn by lot.
+fn make_draw(edit rng: Rng, players: [PlayerId], seeds: Int) -> List<PlayerId> {
+  claim is_permutation(result, players)
+
+  var field = copy players
+  for at in seeds..field.size { field.swap(at, rng.between(at, field.size - 1)) }
+  field
+}
+
+data Knockout { survivors: List<PlayerId>, matches: List<Match> }
+
+// Plays until only `places` players are left. In a round of 32, the first position meets the 32nd,
+// the second meets the 31st and so on, and each winner takes the better position. That keeps the
+// seeds apart, and gives them the byes if the draw isn't full.
+fn knock_out(
+  field: [PlayerId],
+  places: Size,
+  stage_of: fn(Int) -> Stage,
+  play: fn(PlayerId, PlayerId, Stage) -> Outcome,
+) -> Knockout {
+  require places >= 1
+  claim result.survivors.size == min(places, field.size)
+  claim every player: PlayerId {
+    result.survivors.count_of(player) + losses(result.matches, player) == field.count_of(player)
+  }
+
+  var left = copy field, matches = List<Match>()
+  while left.size > places {
+    invariant min(places, field.size) <= left.size <= field.size
+    invariant every player: PlayerId {
+      left.count_of(player) + losses(matches, player) == field.count_of(player)
+    }
+
+    round_of = round_size(left.size, places)
+    at = round_of - left.size
+    lower = left.remove(left.size - 1)
+    upper = left[at]
+    stage = stage_of(round_of)
+    outcome = play(upper, lower, stage)
+    (winner, loser) = if outcome.first_won { (upper, lower) } else { (lower, upper) }
+    left[at] = winner
+    matches.push(Match { stage, winner, loser, score: outcome.score })
+  }
+
+  Knockout { survivors: left, matches }
+}
+
+// Returns how many positions the current round began with, counting byes.
+fn round_size(players_left: Size, places: Size) -> Int {
+  var size = Int(places)
+  while size < players_left { size *= 2 }
+  size
+}
+
+table main_stage(round_of: Int) -> Stage {
+  2    => :final
+  4    => :semifinal
+  8    => :quarterfinal
+  16   => :last_16
+  32   => :last_32
+  64   => :last_64
+  128  => :last_128
+  else => panic("a main draw is a power of two, up to 128")
+}
+
+// Each round of qualifying halves the draw.
+table qualifying_stage(times_smaller: Int) -> Stage {
+  1    => :qualifying_1
+  2    => :qualifying_2
+  4    => :qualifying_3
+  else => panic("qualifying has at most three rounds")
+}
