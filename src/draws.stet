@@ -21,9 +21,7 @@ pub fn play_tournament(
   claim (result.champion is none) == entrants.is_empty()
 
   // Each entrant is either the champion or the loser of one match, and nobody else is either.
-  claim every player: PlayerId {
-    Int(result.champion == player) + losses(result.matches, player) == entrants.count_of(player)
-  }
+  claim every player: PlayerId { result.appearances(player) == entrants.count_of(player) }
 
   direct = min(entrants.size, tier.direct_places())
   qualifying = knock_out(
@@ -45,13 +43,17 @@ pub fn play_tournament(
 // Returns how far each player got.
 pub fn Tournament.finishes(self) -> List<Finish> {
   claim every player: PlayerId {
-    result.count(finish => finish.player == player)
-      == Int(@champion == player) + losses(@matches, player)
+    result.count(finish => finish.player == player) == @appearances(player)
   }
 
   var finishes = @matches.map(played => Finish { player: played.loser, stage: played.stage })
   if @champion is some(player) { finishes.push(Finish { player, stage: :title }) }
   finishes
+}
+
+// How many times a player's tournament ended, with the title or with a loss.
+pub spec fn Tournament.appearances(self, player: PlayerId) -> Int {
+  Int(@champion == player) + losses(@matches, player)
 }
 
 spec fn losses(matches: [Match], player: PlayerId) -> Int {

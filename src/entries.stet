@@ -74,11 +74,18 @@ pub fn Entries.list(self, event: Size) -> List<Entrant> {
 
   claim result.size == @placed.count(each => each == event)
   claim result.strictly_sorted((a, b) => a.rank < b.rank)
+  claim every player: PlayerId {
+    result.count(entrant => entrant.player == player) == Int(@event_of(player) == event)
+  }
 
   var entrants = List<Entrant>()
   for at, place in @placed {
     invariant entrants.strictly_sorted((a, b) => a.rank < b.rank)
     invariant every entrant in entrants { entrant.rank <= at }
+    invariant every player: PlayerId {
+      entrants.count(entrant => entrant.player == player)
+        == Int(@players.find(player) is some(found) and found < at and @placed[found] == event)
+    }
 
     if place == event {
       entrants.push(Entrant { player: @players[at], rank: at + 1 })
@@ -86,6 +93,13 @@ pub fn Entries.list(self, event: Size) -> List<Entrant> {
   }
 
   entrants
+}
+
+// Returns just the players on an event's list.
+pub fn Entries.players_in(self, event: Size) -> List<PlayerId> {
+  claim every player: PlayerId { result.count_of(player) == Int(@event_of(player) == event) }
+
+  @list(event).map(entrant => entrant.player)
 }
 
 pub proof fn nobody_is_on_two_lists(entries: Entries, one: Size, other: Size) {

@@ -1,11 +1,11 @@
-// Prints the season's calendar.
-import ./calendar
+// Simulates two seasons, and prints the rankings.
+import ./tour { Tour }
 
 fn main() -> u8 {
-  for week in 0..calendar.weeks_in_year {
-    for index, event in calendar.events_in(week) {
-      Console.print("{calendar.code_of(week, index)} {event.town}, {event.tier.title}")
-    }
+  var world = Tour.new(1, 500)
+  for _ in 0..104 { world.play_week(none) }
+  for at, line in world.rankings.lines {
+    Console.print("{at + 1} {world.players[line.player].name} {line.points}")
   }
 
   0

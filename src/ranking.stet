@@ -79,3 +79,46 @@ pub fn rank(records: [List<Result>], monday: Week) -> List<Standing> {
   lines.sort_with((a, b) => is_ahead(a, b))
   lines
 }
+
+// Every player's results, and this Monday's rankings.
+pub type Rankings {
+  pub readonly monday: Week,
+  pub readonly records: List<List<Result>>,
+  pub readonly lines: List<Standing>,
+}
+  // The published rankings are never stale.
+  claim @lines == rank(@records, @monday)
+  claim @lines.all_distinct(line => line.player)
+
+pub fn Rankings.new(players: Size) -> Rankings {
+  records = List.filled(players, List<Result>())
+  Rankings { monday: 0, lines: rank(records, 0), records }
+}
+
+// Moves on to the next Monday. `earned` has each player's result from this week, if they played.
+// The players who are `leaving` lose their records, so that newcomers can have their ids.
+pub fn Rankings.advance(edit self, earned: [Result?], leaving: [PlayerId]) {
+  require earned.size == @records.size
+  claim @monday == old @monday + 1 and @records.size == earned.size
+  claim every player, new in earned {
+    if not leaving.has(player) { @records[player] == with_result((old @records)[player], new) }
+  }
+
+  for player, new in earned {
+    if new is some(result) { @records[player].push(result) }
+    if leaving.has(player) { @records[player].clear() }
+  }
+
+  @monday += 1
+  @lines = rank(@records, @monday)
+}
+
+spec fn with_result(results: [Result], new: Result?) -> [Result] {
+  if new is some(one) { results + [one] } else { results }
+}
+
+pub fn Rankings.rank_of(self, player: PlayerId) -> Int {
+  1 + (@lines.find_where(line => line.player == player) else panic("every player is ranked"))
+}
+
+pub fn Rankings.points_of(self, player: PlayerId) -> Int { @lines[@rank_of(player) - 1].points }

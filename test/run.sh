@@ -3,4 +3,4 @@
 set -e
 
 "$PROGRAM" > out
-grep -q 'Melbourne' out
+grep -q '^500 ' out

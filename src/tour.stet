@@ -1,0 +1,205 @@
+// The whole tour, a week at a time.
+import random { Rng }
+import ./body { Effort }
+import ./calendar { Event, Week, events_in, number_of, weeks_in_year }
+import ./draws { Tournament }
+import ./entries { Entries, Wish }
+import ./players { Player, debut_age, new_player, retirement_age }
+import ./ranking { PlayerId, Rankings, Result }
+import ./rivals
+import ./tennis
+import ./tiers { Stage, Tier }
+
+// Entries close on the Monday this many weeks before a tournament.
+pub const deadline_weeks = 2
+
+const rivals_travel_fatigue = 4
+
+// The lowest ranking that got into the main draw, and into qualifying. It's none if there was room
+// to spare.
+pub data Cut { direct: Int?, qualifying: Int? }
+
+// What the user has decided for their player. `wishes` is for the week whose entries close now, and
+// `effort` is for this week, if the player has no tournament.
+pub data Instructions { player: PlayerId, wishes: List<Wish>, effort: Effort }
+
+// `tournaments` has one for each of the week's events.
+pub data Played { week: Week, entries: Entries, tournaments: List<Tournament> }
+
+pub type Tour {
+  rng: Rng,
+  pub players: List<Player>,
+  pub readonly rankings: Rankings,
+
+  // The lists whose deadline has passed, starting with this week's. Later ones don't exist yet.
+  closed: List<Entries>,
+
+  // For each week of the season, each event's cut when its entries last closed.
+  cuts: List<List<Cut>>,
+  pub readonly last_week: Played? = none,
+}
+
+// Returns a tour on which nobody has played yet.
+pub fn Tour.new(seed: i128, size: Size) -> Tour {
+  var rng = random.new(seed), people = List<Player>()
+  for _ in 0..size {
+    age = rng.between(debut_age, retirement_age - 1)
+    people.push(new_player(edit rng, age, people))
+  }
+
+  // With no points to go by, the first rankings are in order of id.
+  people.sort_by(player => -player.level())
+  Tour {
+    rng,
+    players: people,
+    rankings: Rankings.new(size),
+    closed: List.filled(deadline_weeks, entries.close([], [], [])),
+    cuts: List.filled(weeks_in_year, List<Cut>()),
+  }
+}
+
+pub fn Tour.week(self) -> Week { @rankings.monday }
+
+// Returns none until the week's deadline has passed.
+pub fn Tour.entries_for(self, week: Week) -> read Entries? { @closed.get(week - @week()) }
+
+pub fn Tour.latest_cut(self, week: Week, event: Size) -> Cut? {
+  @cuts[number_of(week) - 1].get(event)
+}
+
+pub fn Tour.withdraw(edit self, player: PlayerId, week: Week) {
+  @closed[week - @week()].withdraw(player)
+}
+
+// Closes the entries that are due, plays this week's tournaments and publishes the next rankings.
+pub fn Tour.play_week(edit self, managed: Instructions?) {
+  @close_entries(managed)
+  week = @week()
+  lists = @closed.remove(0)
+  tournaments = play_events(edit @rng, edit @players, events_in(week), lists)
+  played = Played { week, entries: lists, tournaments }
+  @recover(played, managed)
+
+  leaving = if number_of(week) == weeks_in_year { @end_season(managed?.player) } else { [] }
+  @rankings.advance(played.results(@players.size), leaving)
+  @last_week = played
+  for id, player in @players {
+    if player.body.is_injured() { @closed[0].withdraw(id) }
+  }
+}
+
+fn Tour.close_entries(edit self, managed: Instructions?) {
+  week = @week() + deadline_weeks
+  events = events_in(week)
+  var wishes = List.filled(@players.size, List<Wish>())
+  for at, line in @rankings.lines {
+    wishes[line.player] = if managed is some(told) and told.player == line.player {
+      told.wishes
+    } else {
+      rivals.choose(edit @rng, @players[line.player], at + 1, events)
+    }
+  }
+
+  lists = entries.close(@rankings.lines, wishes, events.map(event => event.tier))
+  @cuts[number_of(week) - 1] = List.filled_by(events.size, at => cut_of(lists, at, events[at].tier))
+  @closed.push(lists)
+}
+
+pub fn cut_of(lists: Entries, event: Size, tier: Tier) -> Cut {
+  list = lists.list(event)
+  Cut {
+    direct: list.get(tier.direct_places() - 1)?.rank,
+    qualifying: list.get(tier.places() - 1)?.rank,
+  }
+}
+
+fn play_events(
+  edit rng: Rng,
+  edit people: [Player],
+  events: [Event],
+  lists: Entries,
+) -> List<Tournament> {
+  claim result.size == events.size
+
+  // A player finishes once in the tournament that accepted them, and in no other that week.
+  claim every event, tournament in result {
+    every player: PlayerId {
+      tournament.appearances(player) == Int(lists.event_of(player) == event)
+    }
+  }
+
+  var tournaments = List<Tournament>(), luck = random.new(rng.next())
+  for index, event in events {
+    tournament = draws.play_tournament(
+      edit rng,
+      event.tier,
+      lists.players_in(index),
+      (a, b, stage) => {
+        lead = people[a].strength(event.surface) - people[b].strength(event.surface)
+        outcome = tennis.play_match(edit luck, lead, sets_to_win(event.tier, stage))
+        people[a].body.play(outcome.score)
+        people[b].body.play(outcome.score)
+        outcome
+      },
+    )
+
+    tournaments.push(tournament)
+  }
+
+  tournaments
+}
+
+fn sets_to_win(tier: Tier, stage: Stage) -> Int {
+  if tier == :major and not stage.is_qualifying() { 3 } else { 2 }
+}
+
+// Returns what each player earned, or none for those who didn't play.
+fn Played.results(self, players: Size) -> List<Result?> {
+  var earned = List<Result?>.filled(players, none)
+  for event, tournament in @tournaments {
+    tier = events_in(@week)[event].tier
+    for finish in tournament.finishes() {
+      points = tier.points(finish.stage, has_qualified: tournament.qualifiers.has(finish.player))
+      earned[finish.player] = Result { week: @week, event, stage: finish.stage, points }
+    }
+  }
+
+  earned
+}
+
+fn Tour.recover(edit self, played: Played, managed: Instructions?) {
+  var matches = List<Size>.filled(@players.size, 0)
+  for tournament in played.tournaments {
+    for each in tournament.matches {
+      matches[each.winner] += 1
+      matches[each.loser] += 1
+    }
+  }
+
+  for id, edit player in @players {
+    var effort = Effort.resting_at_home
+    if managed is some(told) and told.player == id {
+      effort = told.effort
+    } else if matches[id] > 0 {
+      player.body.tire(rivals_travel_fatigue)
+    }
+
+    player.body.end_week(edit @rng, if matches[id] > 0 { :competing } else { effort }, matches[id])
+    player.drift_form(edit @rng)
+  }
+}
+
+// Everyone gets a year older, and newcomers replace the rivals who retire, whose ids are returned.
+// The season's first weeks have no events, so no entry list holds those ids.
+fn Tour.end_season(edit self, managed: PlayerId?) -> List<PlayerId> {
+  var retired = List<PlayerId>()
+  for id in 0..@players.size {
+    @players[id].age += 1
+    if @players[id].age >= retirement_age and id != managed {
+      @players[id] = new_player(edit @rng, debut_age, @players)
+      retired.push(id)
+    }
+  }
+
+  retired
+}
