@@ -1,0 +1,211 @@
+// The user's player: their plans, their whereabouts and their money.
+import ./body { Condition, Effort }
+import ./calendar { Week, WeekNumber, events_in, next_week_numbered, weeks_in_year }
+import ./entries { Wish }
+import ./money { Account, Line, Statement }
+import ./orders { Activity, Choice, Order, Refusal }
+import ./players { Player }
+import ./ranking { PlayerId, Result }
+import ./tour { Instructions, Tour, deadline_weeks }
+import ./travel { Location, Style, Trip }
+
+const tour_size = 500
+const starting_rank = 200
+const starting_age = 24
+const starting_cash = 3000
+pub const living_cost = 350
+pub const withdrawal_fine = 500
+
+// The tour plays this long before the user arrives, so that every ranking has been earned.
+pub const first_week = 2 * weeks_in_year
+
+pub type Plan = enter(List<Wish>) | off(Activity)
+
+// What the player does in a week, once the entry lists and any injury have had their say.
+pub type Engagement = tournament(event: Size) | off(Activity)
+
+// What happened in the week just played, and how things stood before it.
+pub data Report {
+  week: Week,
+  engagement: Engagement,
+  statement: Statement,
+  rank_before: Int,
+  points_before: Int,
+  condition_before: Condition,
+
+  // The coming week's event, if an injury has just taken the player off its list.
+  forced_out_of: Size?,
+}
+
+pub type Career {
+  pub readonly tour: Tour,
+  pub readonly id: PlayerId,
+  pub readonly account: Account,
+  pub readonly location: Location,
+  pub readonly style: Style = :budget,
+  pub readonly plans: Map<Week, Plan> = Map(),
+  pub readonly report: Report? = none,
+}
+
+pub fn Career.new(seed: u64) -> Career {
+  var world = Tour.new(seed, tour_size)
+  for _ in 0..first_week { world.play_week(none) }
+  id = world.rankings.lines[starting_rank - 1].player
+
+  // Whoever is ranked there may have been lucky or unlucky. Every career starts with a player who
+  // is just as good as the ranking says.
+  par = world.players.map(player => player.level()).sorted().reversed()[starting_rank - 1]
+  edit player = world.players[id]
+  player.age = starting_age
+  player.talent += par - player.level()
+  player.body.condition = :fit
+  location = Location { country: player.home, town: none }
+  Career { tour: world, id, account: Account.new(starting_cash), location }
+}
+
+pub fn Career.week(self) -> Week { @tour.week() }
+pub fn Career.player(self) -> read Player { @tour.players[@id] }
+pub fn Career.rank(self) -> Int { @tour.rankings.rank_of(@id) }
+pub fn Career.points(self) -> Int { @tour.rankings.points_of(@id) }
+pub fn Career.results(self) -> [Result] { @tour.rankings.records[@id] }
+
+pub fn Career.week_numbered(self, number: WeekNumber) -> Week {
+  next_week_numbered(number, @week())
+}
+
+pub fn Career.is_open(self, week: Week) -> Bool { week >= @week() + deadline_weeks }
+
+// Returns the event whose entry list the player is on.
+pub fn Career.accepted_in(self, week: Week) -> Size? { (try @tour.entries_for(week)).event_of(@id) }
+
+pub fn Career.wishes_for(self, week: Week) -> List<Wish> {
+  if @plans.get(week) is some(:enter(wishes)) { wishes } else { [] }
+}
+
+pub fn Career.obey(edit self, order: Order) fails Refusal {
+  // An order that's refused changes nothing.
+  claim if fails { identical(self, old self) }
+
+  match order {
+    :enter(choices) => @enter(choices)
+    :withdraw(number) => @withdraw(number)
+    :schedule(numbers, activity) => @schedule(numbers, activity)
+    :travel(style) => @style = style
+    :play_week => @play_week()
+  }
+}
+
+// Replaces the plans for each week that the choices name.
+fn Career.enter(edit self, choices: [Choice]) {
+  var wishes = Map<Week, List<Wish>>()
+  for choice in choices {
+    week = @week_numbered(choice.week)
+    if choice.wish.event >= events_in(week).size { fail Refusal.no_such_event(choice) }
+    if not @is_open(week) { fail Refusal.entries_closed(choice.week) }
+    edit listed = wishes.get_or_insert(week, [])
+    if listed.has(choice.wish) { fail Refusal.listed_twice(choice) }
+    listed.push(choice.wish)
+  }
+
+  for week, listed in wishes { @plans[week] = :enter(listed) }
+}
+
+fn Career.withdraw(edit self, number: WeekNumber) {
+  week = @week_numbered(number)
+  if @accepted_in(week) is not none {
+    @tour.withdraw(@id, week)
+    if @player().body.condition == :fit {
+      @account.post(Line { item: :fine, amount: -withdrawal_fine })
+    }
+  } else if not @is_open(week) or @wishes_for(week).is_empty() {
+    fail Refusal.not_entered(number)
+  }
+
+  _ = @plans.swap_remove(week)
+}
+
+fn Career.schedule(edit self, numbers: [WeekNumber], activity: Activity) {
+  for number in numbers {
+    if @accepted_in(@week_numbered(number)) is not none { fail Refusal.already_accepted(number) }
+  }
+
+  for number in numbers { @plans[@week_numbered(number)] = :off(activity) }
+}
+
+// For a week whose entries are still open, this supposes that the first choice is accepted.
+pub fn Career.engagement(self, week: Week) -> Engagement {
+  if @accepted_in(week) is some(event) { return :tournament(event) }
+  match @plans.get(week) {
+    some(:enter(wishes)) if @is_open(week) => :tournament(wishes[0].event)
+    some(:off(activity)) => :off(activity)
+    else => :off(:rest(:home))
+  }
+}
+
+// Where a week is spent, how the player gets there, and what it all costs, before any prize money.
+pub data Itinerary { engagement: Engagement, location: Location, trip: Trip, lines: List<Line> }
+
+pub fn Career.itinerary(self, week: Week, from: Location) -> Itinerary {
+  engagement = @engagement(week)
+  location = match engagement {
+    :tournament(event) => Location {
+      country: events_in(week)[event].country,
+      town: events_in(week)[event].town,
+    }
+    :off(:rest(:away)) => from
+    :off(:rest(:home)) => Location { country: @player().home, town: none }
+  }
+
+  trip = travel.trip(from, location, @style)
+  lines = [
+    Line { item: :fares, amount: -trip.fare },
+    Line { item: :hotel, amount: -trip.hotel },
+    Line { item: :living, amount: -living_cost },
+  ]
+
+  Itinerary { engagement, location, trip, lines: lines.filter(line => line.amount != 0) }
+}
+
+fn Itinerary.effort(self) -> Effort {
+  match @engagement {
+    :tournament(_) => :competing
+    :off(:rest(_)) => if @location.town is none { :resting_at_home } else { :resting_away }
+  }
+}
+
+fn Career.play_week(edit self) {
+  week = @week()
+  rank_before = @rank()
+  points_before = @points()
+  condition_before = @player().body.condition
+  next_event = @accepted_in(week + 1)
+
+  itinerary = @itinerary(week, @location)
+  @location = itinerary.location
+  @tour.players[@id].body.tire(itinerary.trip.fatigue)
+  wishes = @wishes_for(week + deadline_weeks)
+  @tour.play_week(Instructions { player: @id, wishes, effort: itinerary.effort() })
+  _ = @plans.swap_remove(week)
+
+  if @result_in(week) is some(result) {
+    @account.post(Line {
+      item: :prize,
+      amount: events_in(week)[result.event].tier.prize(result.stage),
+    })
+  }
+
+  for line in itinerary.lines { @account.post(line) }
+  @report = Report {
+    week,
+    engagement: itinerary.engagement,
+    statement: @account.issue_statement(),
+    rank_before,
+    points_before,
+    condition_before,
+    forced_out_of: if @accepted_in(week + 1) is none { next_event } else { none },
+  }
+}
+
+pub fn Career.result_in(self, week: Week) -> Result? {
+  @results().last_where(result => result.week == week)
+}

@@ -1,0 +1,80 @@
+import ./helpers { choice, new_career, play_weeks }
+
+// Week 3's fifth event is the Challenger in Canberra, and it's now the Monday of week 2.
+fn accepted_in_canberra() -> Career {
+  var career = new_career
+  career.obey(:enter([choice(3, 4)]))
+  play_weeks(edit career, 1)
+  expect events_in(first_week + 2)[4].town == "Canberra" and career.accepted_in(first_week + 2) == 4
+  career
+}
+
+fn Career.last_lines(self) -> List<Line> { @report?.statement.lines else [] }
+
+test "a career starts at 200th, nearly broke, with a year of points to defend" {
+  expect new_career.rank() == 200 and new_career.account.balance == 3000
+  expect new_career.results().count(result => result.week >= first_week - 52) >= 15
+}
+
+test "a week with no plan is spent at home" {
+  var career = new_career
+  play_weeks(edit career, 3)
+  expect career.last_lines() == [Line { item: :living, amount: -350 }]
+  expect career.account.balance == 3000 - 3 * 350 and career.result_in(first_week + 2) is none
+}
+
+test "a tournament pays its prize, and costs a fare and a hotel" {
+  var career = accepted_in_canberra()
+  play_weeks(edit career, 2)
+  result = career.result_in(first_week + 2) else panic("the player took part")
+  expect result.event == 4 and career.location.town == "Canberra"
+  expect career.last_lines().map(line => line.item) == [:prize, :fares, :hotel, :living]
+  expect career.last_lines()[0].amount == events_in(result.week)[4].tier.prize(result.stage)
+}
+
+test "resting away saves the fare home, but not the hotel" {
+  var career = accepted_in_canberra()
+  career.obey(:schedule([4], :rest(:away)))
+  career.obey(:travel(:standard))
+  play_weeks(edit career, 3)
+  expect career.last_lines()
+    == [Line { item: :hotel, amount: -850 }, Line { item: :living, amount: -350 }]
+}
+
+test "an entry is refused after its deadline, along with the rest of its order" {
+  var career = accepted_in_canberra()
+  expect career.obey(:enter([choice(9, 0), choice(3, 0)])) fails :entries_closed(3)
+  expect career.obey(:enter([choice(9, 0), choice(9, 20)])) fails :no_such_event(_)
+  expect career.obey(:enter([choice(9, 0), choice(9, 0)])) fails :listed_twice(_)
+  expect career.wishes_for(first_week + 8) == [] and career.accepted_in(first_week + 2) == 4
+}
+
+test "withdrawing is free before the deadline, and fined after it" {
+  var career = accepted_in_canberra()
+  cash = career.account.balance
+  career.obey(:enter([choice(4, 1)]))
+  career.obey(:withdraw(4))
+  expect career.account.balance == cash
+  expect career.obey(:schedule([3], :rest(:home))) fails :already_accepted(3)
+  career.obey(:withdraw(3))
+  expect career.obey(:withdraw(3)) fails :not_entered(3)
+  expect career.account.balance == cash - 500
+  play_weeks(edit career, 2)
+  expect career.result_in(first_week + 2) is none and career.result_in(first_week + 3) is none
+}
+
+test "an ache excuses a late withdrawal" {
+  var career = accepted_in_canberra()
+  career.tour.players[career.id].body.condition = :aching(:knee, 2)
+  career.obey(:withdraw(3))
+  expect career.account.lines == []
+}
+
+test "an injury takes the player off the list, at no cost" {
+  var career = accepted_in_canberra()
+  career.tour.players[career.id].body.condition = :injured(:knee, 2)
+  play_weeks(edit career, 1)
+  expect career.report?.forced_out_of == 4
+  play_weeks(edit career, 1)
+  expect career.last_lines() == [Line { item: :living, amount: -350 }]
+}

@@ -1,0 +1,26 @@
+// The decisions that the user can make. Nothing else changes a career.
+import ./calendar { WeekNumber }
+import ./entries { Wish }
+import ./travel { Style }
+
+// Where a week without a tournament is spent. `away` is wherever the player already is.
+pub type Base = home | away
+
+pub type Activity = rest(Base)
+
+// An entry in the tournament of a week. A week's number means the next week that has it.
+pub data Choice { week: WeekNumber, wish: Wish }
+
+pub type Order =
+  | enter(List<Choice>)
+  | withdraw(WeekNumber)
+  | schedule(List<WeekNumber>, Activity)
+  | travel(Style)
+  | play_week
+
+pub type Refusal =
+  | no_such_event(Choice)
+  | listed_twice(Choice)
+  | entries_closed(WeekNumber)
+  | already_accepted(WeekNumber)
+  | not_entered(WeekNumber)
