@@ -1,0 +1,91 @@
+// Reads a line that the user typed.
+import ./calendar { WeekNumber, weeks_in_year }
+import ./entries { Wish }
+import ./orders { Base, Choice, Order }
+import ./travel { Style }
+
+pub type Command = order(Order) | next(weeks: Int) | show(View) | quit
+pub type View = help
+
+pub table Verb | usage: Str          | purpose: Str {
+  enter        | "enter 5a 5c! 6b"   | "enter events, in order of preference within a week"
+  withdraw     | "withdraw WEEK"     | "cancel an entry, or pull out after the deadline"
+  rest         | "rest WEEKS [away]" | "rest at home, or wherever you are by then"
+  travel       | "travel STYLE"      | "go budget, standard or luxury from now on"
+  next         | "next [N]"          | "play a week, or up to N until you're needed"
+  help         | "help"              | "this list"
+  quit         | "quit"              | "leave the game"
+}
+
+pub type Mistake = unknown_verb | usage(Verb)
+
+// Returns none for a blank line.
+pub fn parse(line: Str) -> Command? fails Mistake {
+  lowered = line.lower_ascii().replace(",", " ")
+  words = lowered.words().list()
+  verb = Verb.from_name(try words.first()) else fail Mistake.unknown_verb
+  parse_operands(verb, words[1..]) else fail Mistake.usage(verb)
+}
+
+fn parse_operands(verb: Verb, words: [Str]) -> Command? {
+  match verb {
+    :enter => :order(:enter(try parse_choices(words)))
+    :withdraw => :order(:withdraw(try parse_week(try only(words))))
+    :rest => {
+      (before, base) = split_base(words)
+      :order(:schedule(try parse_weeks(before), :rest(base)))
+    }
+    :travel => :order(:travel(try Style.from_name(try only(words))))
+    :next => :next(if words.is_empty() { 1 } else { try parse_positive(try only(words)) })
+    :help => :show(:help)
+    :quit => if words.is_empty() { :quit } else { none }
+  }
+}
+
+fn only(words: [Str]) -> Str? {
+  if words.size == 1 { words[0] } else { none }
+}
+
+fn split_base(words: [Str]) -> ([Str], Base) {
+  if words.last() is some(last) and Base.from_name(last) is some(base) {
+    return (words[..words.size - 1], base)
+  }
+
+  (words, :home)
+}
+
+fn parse_positive(word: Str) -> Int? {
+  if word.to_int() is some(n) and n >= 1 { n } else { none }
+}
+
+fn parse_week(word: Str) -> WeekNumber? { WeekNumber.of(try word.to_int()) }
+
+// Each word is a week or a range. A range such as 50-2 runs on into the next season.
+fn parse_weeks(words: [Str]) -> List<WeekNumber>? {
+  var weeks = List<WeekNumber>()
+  for word in words {
+    (from, to) = word.cut('-')
+    first = try parse_week(from)
+    last = try parse_week(to else from)
+    for week in first..=first + (last - first).floor_mod(weeks_in_year) {
+      weeks.push_unique((week - 1) % weeks_in_year + 1)
+    }
+  }
+
+  if weeks.is_empty() { none } else { weeks }
+}
+
+fn parse_choices(words: [Str]) -> List<Choice>? {
+  var choices = List<Choice>()
+  for word in words { choices.push(try parse_choice(word)) }
+  if choices.is_empty() { none } else { choices }
+}
+
+// Reads an event's code, such as 12b, with a ! after it for the main draw only.
+fn parse_choice(word: Str) -> Choice? {
+  code = word.trim_suffix("!")
+  letter = try code.bytes.last()
+  if letter is not 'a'..='z' { return none }
+  week = try parse_week(code[..code.size - 1])
+  Choice { week, wish: Wish { event: letter - 'a', direct_only: code != word } }
+}

@@ -1,0 +1,30 @@
+test parse {
+  "  "                  => none
+  "NEXT"                => :next(1)
+  "next 12"             => :next(12)
+  "withdraw 52"         => :order(:withdraw(52))
+  "travel luxury"       => :order(:travel(:luxury))
+  "rest 4"              => :order(:schedule([4], :rest(:home)))
+  "rest 51-2, 7 1 away" => :order(:schedule([51, 52, 1, 2, 7], :rest(:away)))
+}
+
+test "an entry lists its choices in order" {
+  expect parse("enter 5C! 12a") == :order(:enter([
+    Choice { week: 5, wish: Wish { event: 2, direct_only: true } },
+    Choice { week: 12, wish: Wish { event: 0 } },
+  ]))
+}
+
+test "a command with the wrong operands is refused" {
+  expect parse("serve") fails :unknown_verb
+  expect parse("enter {each("", "5", "a", "!", "0a", "53a", "5é", "5a!!", "5a x")}") fails :usage(
+    :enter
+  )
+  expect parse("rest {each("", "away", "0", "3-", "3-99", "-3")}") fails :usage(:rest)
+  expect parse("next {each("0", "-1", "1 2", "99999999999999999999")}") fails :usage(:next)
+}
+
+test "no operand makes the parser panic" (verb: Verb, operands: Text) {
+  command = parse("{verb.name} {operands}") catch _ { return }
+  expect command is not none
+}
