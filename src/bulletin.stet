@@ -1,0 +1,157 @@
+// The bulletin that follows each week.
+import ./calendar { Week, events_in, number_of }
+import ./career { Career, Report }
+import ./money { Statement, dollars }
+import ./ranking { PlayerId }
+import ./tiers { Tier }
+import ./tour { Played, deadline_weeks }
+import ./words { event_name, ordinal, points_text, section, signed }
+
+pub fn bulletin(career: Career) -> Text {
+  report = career.report else panic("a bulletin follows a week of the career")
+  played = career.tour.last_week else panic("the tour has played that week")
+  words.heading("Season {words.season_of(report.week)}, week {number_of(report.week)}")
+    + section(career.player().surname(), own_week(career, report, played))
+    + section("Titles", titles(career, played))
+    + section("Ranking", [ranking_change(career, report)])
+    + section("Body", body_news(career, report))
+    + section("Cash", [statement_text(report.statement)])
+    + section("Entries", entry_news(career))
+}
+
+// Returns a player's name, and the ranking with which they entered.
+pub fn entrant_name(career: Career, played: Played, id: PlayerId) -> Text {
+  at = played.entries.players.find(id) else panic("every entrant was ranked at the deadline")
+  words.player_name(career.tour.players[id], at + 1)
+}
+
+fn own_week(career: Career, report: Report, played: Played) -> List<Text> {
+  event = match report.engagement {
+    :tournament(index) => index
+    :off(activity) => return ["A week to {words.activity_text(activity)}."]
+  }
+
+  var lines: List<Text> = ["{event_name(report.week, event)}"]
+  for each in played.tournaments[event].matches {
+    if each.winner == career.id {
+      lines.push(
+        "{each.stage.short}: beat {entrant_name(career, played, each.loser)} {each.score.text()}"
+      )
+    } else if each.loser == career.id {
+      lines.push(
+        "{each.stage.short}: lost to {entrant_name(career, played, each.winner)} {each.score.flipped().text()}"
+      )
+    }
+  }
+
+  result = career.result_in(report.week) else panic("everyone in a draw gets a result")
+  earned = points_text(result.points)
+  lines.push(
+    if result.stage == :title {
+      "*** CHAMPION! *** That's {earned}, to be defended a year from now."
+    } else if result.points > 0 {
+      "That's {earned}."
+    } else {
+      "No points."
+    }
+  )
+
+  lines
+}
+
+// The champions of the main tour. The rest are left to the `results` command.
+fn titles(career: Career, played: Played) -> List<Text> {
+  var lines = List<Text>()
+  for index, event in events_in(played.week) {
+    if Int(event.tier) > Int(Tier.tour_250) { continue }
+    champion = played.tournaments[index].champion else continue
+    lines.push("{event.town} ({event.tier.title}): {entrant_name(career, played, champion)}")
+  }
+
+  lines
+}
+
+fn ranking_change(career: Career, report: Report) -> Text {
+  climb = report.rank_before - career.rank()
+  move = if climb > 0 { "up {climb}" } else if climb < 0 { "down {-climb}" } else { "no change" }
+  gain = career.points() - report.points_before
+  change = if gain == 0 { "" } else { " ({signed(gain)})" }
+  var text = "{ordinal(career.rank())}, {move}, with {points_text(career.points())}{change}."
+  for result in career.results() {
+    if result.expires() == career.week() and result.points > 0 {
+      text.add(
+        " Expired: {result.points} from last year's {events_in(result.week)[result.event].town}."
+      )
+    }
+  }
+
+  text
+}
+
+fn body_news(career: Career, report: Report) -> List<Text> {
+  body = career.player().body
+  var text = words.body_text(body)
+  if report.condition_before != :fit and body.condition == :fit { text.add(" Fully recovered.") }
+  if report.forced_out_of is some(event) {
+    text.add(" Withdrawn from {events_in(career.week())[event].town}, with no fine.")
+  }
+
+  [text]
+}
+
+pub fn statement_text(statement: Statement) -> Text {
+  lines = statement.lines.map(
+    line => "{line.item.label} {if line.amount >= 0 { "+" } else { "" }}{dollars(line.amount)}"
+  )
+  "{dollars(statement.closing)}, after {lines.join(", ")}."
+}
+
+// The week whose entries closed as the last one was played.
+fn just_closed(career: Career) -> Week { career.week() + deadline_weeks - 1 }
+
+pub fn has_missed_cut(career: Career) -> Bool {
+  week = just_closed(career)
+  not career.wishes_for(week).is_empty() and career.accepted_in(week) is none
+}
+
+fn entry_news(career: Career) -> List<Text> {
+  week = just_closed(career)
+  accepted = career.accepted_in(week)
+  var lines = List<Text>()
+  for wish in career.wishes_for(week) {
+    if wish.event == accepted { break }
+    cut = career.tour.latest_cut(week, wish.event) else panic("this event's entries have closed")
+    last_in = (if wish.direct_only { cut.direct } else { cut.qualifying })
+      else panic("an event only turns a player away when it's full")
+    draw = if wish.direct_only { "main draw" } else { "list" }
+    lines.push(
+      "Missed the cut at {events_in(week)[wish.event].town}, whose {draw} closed at {ordinal(last_in)}."
+    )
+  }
+
+  if accepted is some(event) {
+    lines.push("Accepted for week {number_of(week)}: {words.acceptance_text(career, week, event)}.")
+  } else if has_missed_cut(career) {
+    lines.push("Week {number_of(week)} is now free.")
+  }
+
+  lines
+}
+
+// Ends a run of bulletins, by saying what the next `next` will do.
+pub fn outlook(career: Career) -> Text {
+  now = career.week()
+  closing = now + deadline_weeks
+  var lines = List<Text>()
+  for week in now..=closing {
+    lines.push("Week {number_of(week)}: {words.plan_text(career, week)}")
+  }
+
+  deadline = if events_in(closing).is_empty() {
+    ""
+  } else {
+    " Entries for week {number_of(closing)} close when you type next."
+  }
+
+  "{section("Ahead", lines)}\nIt's Monday of week {number_of(now)}.{deadline}\n"
+}

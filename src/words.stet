@@ -1,0 +1,129 @@
+// Phrases that several screens share.
+import unicode/wrapping
+import ./body { Body }
+import ./calendar { Week, code_of, events_in, number_of, weeks_in_year }
+import ./career { Career, first_week }
+import ./entries { Wish }
+import ./orders { Activity }
+import ./players { Player }
+
+const page_width = 80
+const label_width = 10
+
+// Lays out paragraphs in a column, with a label to the left of the first.
+pub fn section(label: Str, paragraphs: [Text]) -> Text {
+  var text = ""
+  for paragraph in paragraphs {
+    for row in wrapping.at_spaces(
+      paragraph,
+      F64(page_width - label_width),
+      word => F64(word.size),
+    ) {
+      margin = if text.is_empty() { label } else { "" }
+      text.add("{margin.pad_end(label_width)}{row}\n")
+    }
+  }
+
+  text
+}
+
+pub fn heading(title: Str) -> Text { "\n{"== {title} ".pad_end(page_width, '=')}\n" }
+
+pub fn ordinal(n: Int) -> Text {
+  suffix = match (n % 100, n % 10) {
+    (11..=13, _) => "th"
+    (_, 1) => "st"
+    (_, 2) => "nd"
+    (_, 3) => "rd"
+    else => "th"
+  }
+
+  "{n}{suffix}"
+}
+
+pub fn signed(n: Int) -> Text {
+  if n > 0 { "+{n}" } else { "{n}" }
+}
+
+pub fn points_text(points: Int) -> Text { points.with_noun("point", "points") }
+
+pub fn season_of(week: Week) -> Int { (week - first_week).floor_div(weeks_in_year) + 1 }
+
+pub fn week_name(week: Week, now: Week) -> Text {
+  "week {number_of(week)}{if season_of(week) > season_of(now) { " of next season" } else { "" }}"
+}
+
+pub fn event_name(week: Week, index: Size) -> Text {
+  event = events_in(week)[index]
+  "{event.town} ({event.tier.title}, {event.surface.name})"
+}
+
+pub fn player_name(player: Player, rank: Int) -> Text {
+  "{player.name} ({player.home.code}, {rank})"
+}
+
+pub fn wishes_text(week: Week, wishes: [Wish]) -> Text {
+  wishes
+    .map(wish => {
+      "{event_name(week, wish.event)}{if wish.direct_only { " if in the main draw" } else { "" }}"
+    })
+    .join(", or else ")
+}
+
+pub fn activity_text(activity: Activity) -> Text {
+  match activity {
+    :rest(:home) => "rest at home"
+    :rest(:away) => "rest without moving on"
+  }
+}
+
+table fatigue_word(fatigue: Int) -> Str {
+  0..=19  => "Fresh"
+  20..=39 => "A little tired"
+  40..=59 => "Tired"
+  60..=79 => "Worn out"
+  else    => "Exhausted"
+}
+
+pub fn body_text(body: Body) -> Text {
+  condition = match body.condition {
+    :fit => "No aches."
+    :aching(part, _) => "The {part.name} aches, and playing on it risks an injury."
+    :injured(part, weeks) =>
+      "Out for {weeks.with_noun("week", "weeks")} with an injured {part.name}."
+  }
+
+  "{fatigue_word(body.fatigue)} (fatigue {body.fatigue} of 100). {condition}"
+}
+
+// Says where the player stands on the list that has accepted them.
+pub fn acceptance_text(career: Career, week: Week, event: Size) -> Text {
+  lists = career.tour.entries_for(week) else panic("an accepted player is on a closed list")
+  position = lists.players_in(event).find(career.id) else panic("the player is on this list")
+  outside = position + 1 - events_in(week)[event].tier.direct_places()
+  draw = if outside <= 0 { "main draw" } else { "qualifying ({outside} out)" }
+  "{event_name(week, event)}, {draw}"
+}
+
+// Says what's arranged for a week.
+pub fn plan_text(career: Career, week: Week) -> Text {
+  if career.accepted_in(week) is some(event) { return acceptance_text(career, week, event) }
+  match career.engagement(week) {
+    :tournament(_) => "entering {wishes_text(week, career.wishes_for(week))}"
+    :off(activity) =>
+      "{activity_text(activity)}{if career.plans.has(week) { "" } else { " (no plans)" }}"
+  }
+}
+
+test ordinal {
+  1   => "1st"
+  112 => "112th"
+  122 => "122nd"
+  203 => "203rd"
+}
+
+test "a section wraps under its label" {
+  expect section("Body", ["a".repeat(68) + " b c", "d"])
+    == "Body      {"a".repeat(68)} b\n          c\n          d\n"
+  expect section("Body", []) == ""
+}
