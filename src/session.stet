@@ -1,0 +1,124 @@
+// Answers each line that the user types.
+import unicode
+import ./bulletin
+import ./calendar { WeekNumber, code_of, events_in }
+import ./career { Career }
+import ./commands { Mistake, Verb, View }
+import ./money { dollars }
+import ./orders { Order, Refusal }
+import ./tour { deadline_weeks }
+import ./words { section }
+
+pub data Reply { text: Text, is_last: Bool = false }
+
+pub fn welcome(career: Career) -> Text {
+  player = career.player()
+  story = "{player.name} of {player.home.title} is {player.age}, ranked {words.ordinal(career.rank())} in the world, "
+    + "and down to the last {dollars(career.account.balance)}. Every one of those {career.points()} points "
+    + "expires a year after it was won. You plan the calendar."
+  words.heading("Defending the Points")
+    + section("Your job", [story])
+    + section("To begin", ["Type help for the commands."])
+    + bulletin.outlook(career)
+}
+
+pub fn respond(edit career: Career, line: Str) -> Reply {
+  parsed = commands.parse(line) catch mistake { return Reply { text: mistake_text(mistake) } }
+  match parsed else return Reply { text: "" } {
+    :order(order) => Reply { text: carry_out(edit career, order) }
+    :next(weeks) => Reply { text: play_on(edit career, weeks) }
+    :show(view) => Reply { text: show(career, view) }
+    :quit => Reply { text: "", is_last: true }
+  }
+}
+
+fn show(_career: Career, view: View) -> Text {
+  match view {
+    :help => help()
+  }
+}
+
+fn help() -> Text {
+  unicode.format_table(Verb.all.map(verb => ["{verb.usage}", "{verb.purpose}"]), [])
+    + "\nWEEKS is like 7 or 7-9. A ! after an event means the main draw only.\n"
+}
+
+fn carry_out(edit career: Career, order: Order) -> Text {
+  cash_before = career.account.balance
+  career.obey(order) catch refusal { return refusal_text(refusal) + "\n" }
+  confirmation = match order {
+    :enter(choices) => plans_text(career, Set.of(choices.map(choice => choice.week)).keys())
+    :withdraw(week) => plans_text(career, [week])
+    :schedule(weeks, _) => plans_text(career, weeks)
+    :travel(style) => "From now on you travel {style.name}.\n"
+    :play_week => bulletin.bulletin(career)
+  }
+
+  paid = cash_before - career.account.balance
+  if order == :play_week or paid == 0 { return confirmation }
+  "{confirmation}That cost {dollars(paid)}, which leaves {dollars(career.account.balance)}.\n"
+}
+
+fn plans_text(career: Career, numbers: [WeekNumber]) -> Text {
+  numbers
+    .map(number => {
+      week = career.week_numbered(number)
+      season = if words.season_of(week) > words.season_of(career.week()) {
+        "Next season: "
+      } else {
+        ""
+      }
+
+      section("Week {number}", ["{season}{words.plan_text(career, week)}"])
+    })
+    .join("")
+}
+
+fn play_on(edit career: Career, weeks: Int) -> Text {
+  var text = ""
+  for week in 1..=weeks {
+    text.add(carry_out(edit career, :play_week))
+    if week < weeks and reason_to_stop(career) is some(reason) {
+      text.add(section("Stopped", [reason]))
+      break
+    }
+  }
+
+  text + bulletin.outlook(career)
+}
+
+// Returns why the user should look before another week is played.
+fn reason_to_stop(career: Career) -> Text? {
+  report = try career.report
+  closing = career.week() + deadline_weeks
+  is_newly_hurt = match (report.condition_before, career.player().body.condition) {
+    (:fit, :aching(_, _)) | (:aching(_, _), :injured(_, _)) => true
+    else => false
+  }
+
+  if is_newly_hurt { return "{career.player().surname()} is hurt." }
+  if bulletin.has_missed_cut(career) { return "An entry was turned down." }
+  if report.statement.closing < 0 { return "The account is overdrawn." }
+  if not events_in(closing).is_empty() and not career.plans.has(closing) {
+    return "Nothing is planned for week {calendar.number_of(closing)}."
+  }
+
+  none
+}
+
+fn mistake_text(mistake: Mistake) -> Text {
+  match mistake {
+    :unknown_verb => "That isn't a command. Type help for the list.\n"
+    :usage(verb) => "Usage: {verb.usage} ({verb.purpose})\n"
+  }
+}
+
+fn refusal_text(refusal: Refusal) -> Text {
+  match refusal {
+    :no_such_event(choice) => "There's no event {code_of(choice.week - 1, choice.wish.event)}."
+    :listed_twice(choice) => "{code_of(choice.week - 1, choice.wish.event)} is listed twice."
+    :entries_closed(week) => "Entries for week {week} have closed."
+    :already_accepted(week) => "You're on an entry list in week {week}. Type withdraw {week} first."
+    :not_entered(week) => "You have no entry in week {week}."
+  }
+}

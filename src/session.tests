@@ -1,0 +1,30 @@
+import ./helpers { new_career }
+
+// Returns the reply to the last line.
+fn after(lines: [Str]) -> Text {
+  var career = new_career, reply = ""
+  for line in lines { reply = respond(edit career, line).text }
+  reply
+}
+
+test "an order is confirmed, or refused with its reason" {
+  expect after(["enter 5a! 5d"]).words().list().join(" ")
+    == "Week 5 entering Melbourne (Major, hard) if in the main draw, or else Burnie (Challenger 125, hard)"
+  expect after(["enter 5z"]) == "There's no event 5z.\n"
+  expect after(["next", "enter 3a"]) == "Entries for week 3 have closed.\n"
+  expect after(["next", "rest 1"]) == "Week 1    Next season: rest at home\n"
+  expect after(["enter 3e", "next", "withdraw 3"])
+    .ends_with("That cost $500, which leaves $2,150.\n")
+  expect after(["withdraw"]).starts_with("Usage: withdraw WEEK") and after([""]) == ""
+}
+
+test "a run of weeks stops before a deadline passes with nothing planned" {
+  reply = after(["rest 3-5", "next 20"])
+  expect reply.count("== Season 1") == 3 and reply.contains("Nothing is planned for week 6.")
+  expect reply.ends_with("It's Monday of week 4. Entries for week 6 close when you type next.\n")
+}
+
+test "a run of weeks stops at a missed cut" {
+  expect after(["rest 3-20", "enter 5a!", "next 20"])
+    .contains("Stopped   An entry was turned down.")
+}
