@@ -1,6 +1,7 @@
 // The bulletin that follows each week.
 import ./calendar { Week, events_in, number_of }
 import ./career { Career, Report }
+import ./defense
 import ./money { Statement, dollars }
 import ./ranking { PlayerId }
 import ./tiers { Tier }
@@ -14,6 +15,7 @@ pub fn bulletin(career: Career) -> Text {
     + section(career.player().surname(), own_week(career, report, played))
     + section("Titles", titles(career, played))
     + section("Ranking", [ranking_change(career, report)])
+    + section("Expiring", [defense.warning(career)])
     + section("Body", body_news(career, report))
     + section("Cash", [statement_text(report.statement)])
     + section("Entries", entry_news(career))

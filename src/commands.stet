@@ -5,7 +5,7 @@ import ./orders { Base, Choice, Order }
 import ./travel { Style }
 
 pub type Command = order(Order) | next(weeks: Int) | show(View) | quit
-pub type View = help
+pub type View = points | help
 
 pub table Verb | usage: Str          | purpose: Str {
   enter        | "enter 5a 5c! 6b"   | "enter events, in order of preference within a week"
@@ -13,6 +13,7 @@ pub table Verb | usage: Str          | purpose: Str {
   rest         | "rest WEEKS [away]" | "rest at home, or wherever you are by then"
   travel       | "travel STYLE"      | "go budget, standard or luxury from now on"
   next         | "next [N]"          | "play a week, or up to N until you're needed"
+  points       | "points"            | "your results, and when each expires"
   help         | "help"              | "this list"
   quit         | "quit"              | "leave the game"
 }
@@ -37,9 +38,14 @@ fn parse_operands(verb: Verb, words: [Str]) -> Command? {
     }
     :travel => :order(:travel(try Style.from_name(try only(words))))
     :next => :next(if words.is_empty() { 1 } else { try parse_positive(try only(words)) })
+    :points => alone(words, :show(:points))
     :help => :show(:help)
-    :quit => if words.is_empty() { :quit } else { none }
+    :quit => alone(words, :quit)
   }
+}
+
+fn alone(words: [Str], command: Command) -> Command? {
+  if words.is_empty() { command } else { none }
 }
 
 fn only(words: [Str]) -> Str? {

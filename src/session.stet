@@ -4,6 +4,7 @@ import ./bulletin
 import ./calendar { WeekNumber, code_of, events_in }
 import ./career { Career }
 import ./commands { Mistake, Verb, View }
+import ./defense
 import ./money { dollars }
 import ./orders { Order, Refusal }
 import ./tour { deadline_weeks }
@@ -18,6 +19,7 @@ pub fn welcome(career: Career) -> Text {
     + "expires a year after it was won. You plan the calendar."
   words.heading("Defending the Points")
     + section("Your job", [story])
+    + section("Expiring", [defense.warning(career)])
     + section("To begin", ["Type help for the commands."])
     + bulletin.outlook(career)
 }
@@ -32,8 +34,9 @@ pub fn respond(edit career: Career, line: Str) -> Reply {
   }
 }
 
-fn show(_career: Career, view: View) -> Text {
+fn show(career: Career, view: View) -> Text {
   match view {
+    :points => defense.points_table(career)
     :help => help()
   }
 }
