@@ -78,6 +78,14 @@ pub fn Career.is_open(self, week: Week) -> Bool { week >= @week() + deadline_wee
 // Returns the event whose entry list the player is on.
 pub fn Career.accepted_in(self, week: Week) -> Size? { (try @tour.entries_for(week)).event_of(@id) }
 
+// Returns how many withdrawals would put the player in the main draw of the event that accepted
+// them, or 0 if they're in it.
+pub fn Career.places_off_main_draw(self, week: Week, event: Size) -> Int {
+  lists = @tour.entries_for(week) else panic("an accepted player is on a closed list")
+  position = lists.players_in(event).find(@id) else panic("the player is on this list")
+  max(position + 1 - events_in(week)[event].tier.direct_places(), 0)
+}
+
 pub fn Career.wishes_for(self, week: Week) -> List<Wish> {
   if @plans.get(week) is some(:enter(wishes)) { wishes } else { [] }
 }
@@ -142,21 +150,20 @@ pub fn Career.engagement(self, week: Week) -> Engagement {
   }
 }
 
+pub fn Career.trip(self, from: Location, to: Location) -> Trip { travel.trip(from, to, @style) }
+
 // Where a week is spent, how the player gets there, and what it all costs, before any prize money.
 pub data Itinerary { engagement: Engagement, location: Location, trip: Trip, lines: List<Line> }
 
 pub fn Career.itinerary(self, week: Week, from: Location) -> Itinerary {
   engagement = @engagement(week)
   location = match engagement {
-    :tournament(event) => Location {
-      country: events_in(week)[event].country,
-      town: events_in(week)[event].town,
-    }
+    :tournament(event) => travel.venue(events_in(week)[event])
     :off(:rest(:away)) => from
     :off(:rest(:home)) => Location { country: @player().home, town: none }
   }
 
-  trip = travel.trip(from, location, @style)
+  trip = @trip(from, location)
   lines = [
     Line { item: :fares, amount: -trip.fare },
     Line { item: :hotel, amount: -trip.hotel },

@@ -5,14 +5,16 @@ import ./orders { Base, Choice, Order }
 import ./travel { Style }
 
 pub type Command = order(Order) | next(weeks: Int) | show(View) | quit
-pub type View = points | help
+pub type View = calendar(List<WeekNumber>) | plan | points | help
 
 pub table Verb | usage: Str          | purpose: Str {
+  calendar     | "calendar [WEEKS]"  | "the coming tournaments, with last year's cuts"
   enter        | "enter 5a 5c! 6b"   | "enter events, in order of preference within a week"
   withdraw     | "withdraw WEEK"     | "cancel an entry, or pull out after the deadline"
   rest         | "rest WEEKS [away]" | "rest at home, or wherever you are by then"
   travel       | "travel STYLE"      | "go budget, standard or luxury from now on"
   next         | "next [N]"          | "play a week, or up to N until you're needed"
+  plan         | "plan"              | "your plans, and what they will cost"
   points       | "points"            | "your results, and when each expires"
   help         | "help"              | "this list"
   quit         | "quit"              | "leave the game"
@@ -38,6 +40,8 @@ fn parse_operands(verb: Verb, words: [Str]) -> Command? {
     }
     :travel => :order(:travel(try Style.from_name(try only(words))))
     :next => :next(if words.is_empty() { 1 } else { try parse_positive(try only(words)) })
+    :calendar => :show(:calendar(if words.is_empty() { [] } else { try parse_weeks(words) }))
+    :plan => alone(words, :show(:plan))
     :points => alone(words, :show(:points))
     :help => :show(:help)
     :quit => alone(words, :quit)

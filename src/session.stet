@@ -7,6 +7,7 @@ import ./commands { Mistake, Verb, View }
 import ./defense
 import ./money { dollars }
 import ./orders { Order, Refusal }
+import ./planner
 import ./tour { deadline_weeks }
 import ./words { section }
 
@@ -20,7 +21,7 @@ pub fn welcome(career: Career) -> Text {
   words.heading("Defending the Points")
     + section("Your job", [story])
     + section("Expiring", [defense.warning(career)])
-    + section("To begin", ["Type help for the commands."])
+    + section("To begin", ["Type calendar to see what's on, or help for all the commands."])
     + bulletin.outlook(career)
 }
 
@@ -36,6 +37,8 @@ pub fn respond(edit career: Career, line: Str) -> Reply {
 
 fn show(career: Career, view: View) -> Text {
   match view {
+    :calendar(weeks) => planner.calendar_page(career, weeks)
+    :plan => planner.plan_page(career)
     :points => defense.points_table(career)
     :help => help()
   }

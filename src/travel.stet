@@ -1,8 +1,11 @@
 // What it costs, in money and in fatigue, to be somewhere for a week.
+import ./calendar { Event }
 import ./countries { Country, distance_km }
 
 // `town` is none at the player's own home.
 pub data Location { country: Country, town: Text? }
+
+pub fn venue(event: Event) -> Location { Location { country: event.country, town: event.town } }
 
 // `hotel_fatigue` is what a week in that class of hotel adds, or takes away.
 pub table Style | cents_per_km: Int | hotel: Int | km_per_fatigue: Int | hotel_fatigue: Int {

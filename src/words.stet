@@ -98,10 +98,8 @@ pub fn body_text(body: Body) -> Text {
 
 // Says where the player stands on the list that has accepted them.
 pub fn acceptance_text(career: Career, week: Week, event: Size) -> Text {
-  lists = career.tour.entries_for(week) else panic("an accepted player is on a closed list")
-  position = lists.players_in(event).find(career.id) else panic("the player is on this list")
-  outside = position + 1 - events_in(week)[event].tier.direct_places()
-  draw = if outside <= 0 { "main draw" } else { "qualifying ({outside} out)" }
+  off = career.places_off_main_draw(week, event)
+  draw = if off == 0 { "main draw" } else { "qualifying, missing the main draw by {off}" }
   "{event_name(week, event)}, {draw}"
 }
 

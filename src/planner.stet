@@ -1,0 +1,138 @@
+// The screens for planning ahead: the calendar, and what the current plans will cost.
+import unicode
+import ./calendar { Week, WeekNumber, code_of, events_in, number_of, weeks_in_year }
+import ./career { Career, Itinerary }
+import ./defense
+import ./money { dollars }
+import ./tiers { first_round }
+import ./tour { Cut, deadline_weeks }
+import ./travel { Location }
+import ./words
+
+const calendar_weeks = 4
+const least_plan_weeks = 8
+
+// Returns where the current plans put the player just before a week.
+fn location_before(career: Career, week: Week) -> Location {
+  var location = career.location
+  for each in career.week()..week { location = career.itinerary(each, location).location }
+  location
+}
+
+// With no weeks given, this shows the next few that can still be entered.
+pub fn calendar_page(career: Career, numbers: [WeekNumber]) -> Text {
+  var weeks = numbers.map(number => career.week_numbered(number))
+  if weeks.is_empty() {
+    open = List.filled_by(weeks_in_year - deadline_weeks, at => career.week() + deadline_weeks + at)
+    weeks = open.filter(week => not events_in(week).is_empty()).first_items(calendar_weeks)
+  }
+
+  weeks.map(week => week_page(career, week)).join("") + """
+
+    Cut is the lowest ranking that got into the main draw / into qualifying: last
+    year's, until entries close. You is what that would mean at {words.ordinal(career.rank())}.
+
+    """
+}
+
+fn week_page(career: Career, week: Week) -> Text {
+  var title = words.week_name(week, career.week())
+  if not career.is_open(week) { title.add(", entries closed") }
+  if defense.to_defend(career, week) is some(result) {
+    title.add(", defending {result.points} from {events_in(week)[result.event].town}")
+  }
+
+  if events_in(week).is_empty() { return "\nNo tournaments in {title}.\n" }
+
+  from = location_before(career, week)
+  var rows: List<List<Text>> = [["", "", "", "", "Cut", "You", "Fare"]]
+  for index, event in events_in(week) {
+    cut = latest_cut(career, week, index)
+    is_chosen = if career.is_open(week) {
+      career.wishes_for(week).any(wish => wish.event == index)
+    } else {
+      career.accepted_in(week) == index
+    }
+
+    rows.push([
+      "{code_of(week, index)}{if is_chosen { "*" } else { "" }}",
+      "{event.town}, {event.country.code}",
+      "{event.tier.title}",
+      "{event.surface.name}",
+      "{cut_text(cut.direct)} / {cut_text(cut.qualifying)}",
+      "{prospect(cut, career.rank()).name}",
+      dollars(career.trip(from, travel.venue(event)).fare),
+    ])
+  }
+
+  "\nIn {title}:\n"
+    + unicode.format_table(rows, [:left, :left, :left, :left, :right, :left, :right])
+}
+
+pub fn cut_text(rank: Int?) -> Text {
+  if rank is some(last) { "{last}" } else { "any" }
+}
+
+type Prospect = direct | qualify | out
+
+fn prospect(cut: Cut, rank: Int) -> Prospect {
+  if rank <= (cut.direct else rank) { return :direct }
+  if rank <= (cut.qualifying else rank) { :qualify } else { :out }
+}
+
+fn latest_cut(career: Career, week: Week, event: Size) -> Cut {
+  career.tour.latest_cut(week, event) else panic("every event was played last year")
+}
+
+// Returns what the week leaves in the bank, if the player loses their first match.
+fn worst_income(career: Career, week: Week, itinerary: Itinerary) -> Int {
+  bills = itinerary.lines.sum(line => line.amount)
+  :tournament(event) = itinerary.engagement else return bills
+  tier = events_in(week)[event].tier
+  is_direct = if career.is_open(week) {
+    prospect(latest_cut(career, week, event), career.rank()) == :direct
+  } else {
+    career.places_off_main_draw(week, event) == 0
+  }
+
+  bills + tier.prize(if is_direct { first_round(tier) } else { :qualifying_1 })
+}
+
+// Lists every week up to the last one that has a plan.
+pub fn plan_page(career: Career) -> Text {
+  last = max(career.plans.keys().max() else career.week(), career.week() + least_plan_weeks - 1)
+  var rows: List<List<Text>> = [["Week", "Plan", "Defend", "Net", "Cash"]]
+  var location = career.location, cash = career.account.balance
+  for week in career.week()..=last {
+    itinerary = career.itinerary(week, location)
+    location = itinerary.location
+    net = worst_income(career, week, itinerary)
+    cash += net
+    at_stake = defense.to_defend(career, week).map(result => "{result.points}") else ""
+    rows.push([
+      "{number_of(week)}",
+      short_plan(career, week),
+      at_stake,
+      dollars(net),
+      dollars(cash),
+    ])
+  }
+
+  unicode.format_table(rows, [:right, :left, :right, :right, :right])
+    + "The money supposes that you get each first choice, and lose the first match.\n"
+}
+
+fn short_plan(career: Career, week: Week) -> Text {
+  match career.engagement(week) {
+    :off(_) => words.plan_text(career, week)
+    :tournament(event) if career.is_open(week) => {
+      codes = career.wishes_for(week)
+        .map(wish => "{code_of(week, wish.event)}{if wish.direct_only { "!" } else { "" }}")
+      "entering {events_in(week)[event].town} ({codes.join(" ")})"
+    }
+    :tournament(event) => {
+      draw = if career.places_off_main_draw(week, event) > 0 { "qualifying" } else { "main draw" }
+      "{events_in(week)[event].town}, {draw}"
+    }
+  }
+}
