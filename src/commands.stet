@@ -5,7 +5,15 @@ import ./orders { Base, Choice, Order }
 import ./travel { Style }
 
 pub type Command = order(Order) | next(weeks: Int) | show(View) | quit
-pub type View = calendar(List<WeekNumber>) | plan | points | help
+
+pub type View =
+  | calendar(List<WeekNumber>)
+  | plan
+  | points
+  | rankings(Int?)
+  | entry_list(Choice)
+  | results(Choice?)
+  | help
 
 pub table Verb | usage: Str          | purpose: Str {
   calendar     | "calendar [WEEKS]"  | "the coming tournaments, with last year's cuts"
@@ -16,6 +24,9 @@ pub table Verb | usage: Str          | purpose: Str {
   next         | "next [N]"          | "play a week, or up to N until you're needed"
   plan         | "plan"              | "your plans, and what they will cost"
   points       | "points"            | "your results, and when each expires"
+  rankings     | "rankings [RANK]"   | "the players around you, or around a rank"
+  list         | "list EVENT"        | "who has entered, once the deadline has passed"
+  results      | "results [EVENT]"   | "last week's finals, or one whole draw"
   help         | "help"              | "this list"
   quit         | "quit"              | "leave the game"
 }
@@ -43,6 +54,11 @@ fn parse_operands(verb: Verb, words: [Str]) -> Command? {
     :calendar => :show(:calendar(if words.is_empty() { [] } else { try parse_weeks(words) }))
     :plan => alone(words, :show(:plan))
     :points => alone(words, :show(:points))
+    :rankings =>
+      :show(:rankings(if words.is_empty() { none } else { try parse_positive(try only(words)) }))
+    :list => :show(:entry_list(try parse_choice(try only(words))))
+    :results =>
+      :show(:results(if words.is_empty() { none } else { try parse_choice(try only(words)) }))
     :help => :show(:help)
     :quit => alone(words, :quit)
   }

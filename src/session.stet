@@ -5,6 +5,7 @@ import ./calendar { WeekNumber, code_of, events_in }
 import ./career { Career }
 import ./commands { Mistake, Verb, View }
 import ./defense
+import ./listings
 import ./money { dollars }
 import ./orders { Order, Refusal }
 import ./planner
@@ -40,6 +41,9 @@ fn show(career: Career, view: View) -> Text {
     :calendar(weeks) => planner.calendar_page(career, weeks)
     :plan => planner.plan_page(career)
     :points => defense.points_table(career)
+    :rankings(around) => listings.rankings_page(career, around)
+    :entry_list(event) => listings.entry_list_page(career, event)
+    :results(event) => listings.results_page(career, event)
     :help => help()
   }
 }
