@@ -30,6 +30,9 @@ pub fn entrant_name(career: Career, played: Played, id: PlayerId) -> Text {
 fn own_week(career: Career, report: Report, played: Played) -> List<Text> {
   event = match report.engagement {
     :tournament(index) => index
+    :off(:train(surface, _)) => return [
+      "A week of training on {surface.name}, where skill is now {career.player().skill(surface)}.",
+    ]
     :off(activity) => return ["A week to {words.activity_text(activity)}."]
   }
 

@@ -1,9 +1,10 @@
 // The user's player: their plans, their whereabouts and their money.
 import ./body { Condition, Effort }
 import ./calendar { Week, WeekNumber, events_in, next_week_numbered, weeks_in_year }
+import ./coaching { Coach }
 import ./entries { Wish }
 import ./money { Account, Line, Statement }
-import ./orders { Activity, Choice, Order, Refusal }
+import ./orders { Activity, Base, Choice, Order, Refusal }
 import ./players { Player }
 import ./ranking { PlayerId, Result }
 import ./tour { Instructions, Tour, deadline_weeks }
@@ -13,6 +14,7 @@ const tour_size = 500
 const starting_rank = 200
 const starting_age = 24
 const starting_cash = 3000
+const starting_practice = 25
 pub const living_cost = 350
 pub const withdrawal_fine = 500
 
@@ -43,6 +45,7 @@ pub type Career {
   pub readonly account: Account,
   pub readonly location: Location,
   pub readonly style: Style = :budget,
+  pub readonly coach: Coach = :nobody,
   pub readonly plans: Map<Week, Plan> = Map(),
   pub readonly report: Report? = none,
 }
@@ -57,7 +60,8 @@ pub fn Career.new(seed: u64) -> Career {
   par = world.players.map(player => player.level()).sorted().reversed()[starting_rank - 1]
   edit player = world.players[id]
   player.age = starting_age
-  player.talent += par - player.level()
+  player.talent += par - starting_practice - player.level()
+  player.practice = [100 * starting_practice; 3]
   player.body.condition = :fit
   location = Location { country: player.home, town: none }
   Career { tour: world, id, account: Account.new(starting_cash), location }
@@ -99,6 +103,7 @@ pub fn Career.obey(edit self, order: Order) fails Refusal {
     :withdraw(number) => @withdraw(number)
     :schedule(numbers, activity) => @schedule(numbers, activity)
     :travel(style) => @style = style
+    :hire(coach) => @hire(coach)
     :play_week => @play_week()
   }
 }
@@ -140,8 +145,31 @@ fn Career.schedule(edit self, numbers: [WeekNumber], activity: Activity) {
   for number in numbers { @plans[@week_numbered(number)] = :off(activity) }
 }
 
+fn Career.hire(edit self, coach: Coach) {
+  if coach == @coach { return }
+  if coach != :nobody {
+    if coach.signing_fee() > @account.balance { fail Refusal.cannot_afford(coach) }
+    @account.post(Line { item: :signing, amount: -coach.signing_fee() })
+  }
+
+  @coach = coach
+  @tour.players[@id].guidance = coach.guidance
+}
+
+// A club pays more for a bigger name, as far as its budget goes.
+pub fn Career.league_fee(self) -> Int { min(300 + 3 * @points(), 1500) }
+
+pub fn Career.is_injured_in(self, week: Week) -> Bool {
+  @player().body.condition is :injured(_, weeks_out) and week < @week() + weeks_out
+}
+
 // For a week whose entries are still open, this supposes that the first choice is accepted.
 pub fn Career.engagement(self, week: Week) -> Engagement {
+  if @is_injured_in(week) {
+    base = if @plans.get(week) is some(:off(activity)) { base_of(activity) } else { :home }
+    return :off(:rest(base))
+  }
+
   if @accepted_in(week) is some(event) { return :tournament(event) }
   match @plans.get(week) {
     some(:enter(wishes)) if @is_open(week) => :tournament(wishes[0].event)
@@ -150,7 +178,15 @@ pub fn Career.engagement(self, week: Week) -> Engagement {
   }
 }
 
-pub fn Career.trip(self, from: Location, to: Location) -> Trip { travel.trip(from, to, @style) }
+pub fn Career.trip(self, from: Location, to: Location) -> Trip {
+  alone = travel.trip(from, to, @style)
+  Trip { ..alone, fare: if @coach.travels { 2 * alone.fare } else { alone.fare } }
+}
+
+table base_of(activity: Activity) -> Base {
+  :rest(base) or :train(_, base) => base
+  :league                        => :home
+}
 
 // Where a week is spent, how the player gets there, and what it all costs, before any prize money.
 pub data Itinerary { engagement: Engagement, location: Location, trip: Trip, lines: List<Line> }
@@ -159,14 +195,16 @@ pub fn Career.itinerary(self, week: Week, from: Location) -> Itinerary {
   engagement = @engagement(week)
   location = match engagement {
     :tournament(event) => travel.venue(events_in(week)[event])
-    :off(:rest(:away)) => from
-    :off(:rest(:home)) => Location { country: @player().home, town: none }
+    :off(activity) if base_of(activity) == :away => from
+    :off(_) => Location { country: @player().home, town: none }
   }
 
   trip = @trip(from, location)
   lines = [
+    Line { item: :league, amount: if engagement == :off(:league) { @league_fee() } else { 0 } },
     Line { item: :fares, amount: -trip.fare },
     Line { item: :hotel, amount: -trip.hotel },
+    Line { item: :coach, amount: -@coach.fee },
     Line { item: :living, amount: -living_cost },
   ]
 
@@ -175,7 +213,8 @@ pub fn Career.itinerary(self, week: Week, from: Location) -> Itinerary {
 
 fn Itinerary.effort(self) -> Effort {
   match @engagement {
-    :tournament(_) => :competing
+    :tournament(_) | :off(:league) => :competing
+    :off(:train(_, _)) => :working
     :off(:rest(_)) => if @location.town is none { :resting_at_home } else { :resting_away }
   }
 }
@@ -190,6 +229,11 @@ fn Career.play_week(edit self) {
   itinerary = @itinerary(week, @location)
   @location = itinerary.location
   @tour.players[@id].body.tire(itinerary.trip.fatigue)
+  coaching.fade(edit @tour.players[@id])
+  if itinerary.engagement is :off(:train(surface, _)) {
+    coaching.train(edit @tour.players[@id], surface, @coach, is_home: @location.town is none)
+  }
+
   wishes = @wishes_for(week + deadline_weeks)
   @tour.play_week(Instructions { player: @id, wishes, effort: itinerary.effort() })
   _ = @plans.swap_remove(week)

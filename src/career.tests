@@ -78,3 +78,32 @@ test "an injury takes the player off the list, at no cost" {
   play_weeks(edit career, 1)
   expect career.last_lines() == [Line { item: :living, amount: -350 }]
 }
+
+test "a coach takes a signing fee, a wage and a seat on the plane" {
+  var career = accepted_in_canberra()
+  fare_alone = career.itinerary(first_week + 2, career.location).trip.fare
+  expect career.obey(:hire(:touring)) fails :cannot_afford(:touring)
+  career.account.post(Line { item: :prize, amount: 1000 })
+  career.obey(:hire(:touring))
+  career.obey(:hire(:touring))
+  expect career.account.balance == 2650 + 1000 - 3200
+  play_weeks(edit career, 2)
+  expect career.last_lines().has(Line { item: :fares, amount: -2 * fare_alone })
+  expect career.last_lines().has(Line { item: :coach, amount: -800 })
+}
+
+test "training adds skill and the league pays, but neither happens while injured" {
+  var career = new_career
+  skill = career.player().skill(:clay)
+  career.obey(:schedule([1, 3], :train(:clay, :home)))
+  career.obey(:schedule([2, 4], :league))
+  play_weeks(edit career, 2)
+  trained = career.player().skill(:clay)
+  expect trained > skill
+  expect career.last_lines()[0] == Line { item: :league, amount: 300 + 3 * career.points() }
+
+  career.tour.players[career.id].body.condition = :injured(:knee, 2)
+  play_weeks(edit career, 2)
+  expect career.player().skill(:clay) <= trained
+  expect career.last_lines() == [Line { item: :living, amount: -350 }]
+}

@@ -1,5 +1,6 @@
 // Reads a line that the user typed.
-import ./calendar { WeekNumber, weeks_in_year }
+import ./calendar { Surface, WeekNumber, weeks_in_year }
+import ./coaching { Coach }
 import ./entries { Wish }
 import ./orders { Base, Choice, Order }
 import ./travel { Style }
@@ -12,23 +13,30 @@ pub type View =
   | points
   | rankings(Int?)
   | entry_list(Choice)
+  | coaches
+  | styles
+  | status
   | results(Choice?)
   | help
 
-pub table Verb | usage: Str          | purpose: Str {
-  calendar     | "calendar [WEEKS]"  | "the coming tournaments, with last year's cuts"
-  enter        | "enter 5a 5c! 6b"   | "enter events, in order of preference within a week"
-  withdraw     | "withdraw WEEK"     | "cancel an entry, or pull out after the deadline"
-  rest         | "rest WEEKS [away]" | "rest at home, or wherever you are by then"
-  travel       | "travel STYLE"      | "go budget, standard or luxury from now on"
-  next         | "next [N]"          | "play a week, or up to N until you're needed"
-  plan         | "plan"              | "your plans, and what they will cost"
-  points       | "points"            | "your results, and when each expires"
-  rankings     | "rankings [RANK]"   | "the players around you, or around a rank"
-  list         | "list EVENT"        | "who has entered, once the deadline has passed"
-  results      | "results [EVENT]"   | "last week's finals, or one whole draw"
-  help         | "help"              | "this list"
-  quit         | "quit"              | "leave the game"
+pub table Verb | usage: Str                   | purpose: Str {
+  calendar     | "calendar [WEEKS]"           | "the coming tournaments, with last year's cuts"
+  enter        | "enter 5a 5c! 6b"            | "enter events, in order of preference within a week"
+  withdraw     | "withdraw WEEK"              | "cancel an entry, or pull out after the deadline"
+  rest         | "rest WEEKS [away]"          | "rest at home, or wherever you are by then"
+  train        | "train WEEKS SURFACE [away]" | "work on your hard, clay or grass game"
+  league       | "league WEEKS"               | "play club matches at home, for cash and no points"
+  travel       | "travel [STYLE]"             | "compare the ways to travel, or choose one"
+  coach        | "coach [KIND]"               | "compare the coaches, or hire one"
+  next         | "next [N]"                   | "play a week, or up to N until you're needed"
+  status       | "status"                     | "your player's game, body and money"
+  plan         | "plan"                       | "your plans, and what they will cost"
+  points       | "points"                     | "your results, and when each expires"
+  rankings     | "rankings [RANK]"            | "the players around you, or around a rank"
+  list         | "list EVENT"                 | "who has entered, once the deadline has passed"
+  results      | "results [EVENT]"            | "last week's finals, or one whole draw"
+  help         | "help"                       | "this list"
+  quit         | "quit"                       | "leave the game"
 }
 
 pub type Mistake = unknown_verb | usage(Verb)
@@ -49,9 +57,19 @@ fn parse_operands(verb: Verb, words: [Str]) -> Command? {
       (before, base) = split_base(words)
       :order(:schedule(try parse_weeks(before), :rest(base)))
     }
+    :train => {
+      (before, base) = split_base(words)
+      surface = try Surface.from_name(try before.last())
+      :order(:schedule(try parse_weeks(before[..before.size - 1]), :train(surface, base)))
+    }
+    :league => :order(:schedule(try parse_weeks(words), :league))
+    :coach if words.is_empty() => :show(:coaches)
+    :coach => :order(:hire(try Coach.from_name(try only(words))))
+    :travel if words.is_empty() => :show(:styles)
     :travel => :order(:travel(try Style.from_name(try only(words))))
     :next => :next(if words.is_empty() { 1 } else { try parse_positive(try only(words)) })
     :calendar => :show(:calendar(if words.is_empty() { [] } else { try parse_weeks(words) }))
+    :status => alone(words, :show(:status))
     :plan => alone(words, :show(:plan))
     :points => alone(words, :show(:points))
     :rankings =>

@@ -4,6 +4,8 @@ test parse {
   "next 12"             => :next(12)
   "withdraw 52"         => :order(:withdraw(52))
   "travel luxury"       => :order(:travel(:luxury))
+  "train 1-2 clay away" => :order(:schedule([1, 2], :train(:clay, :away)))
+  "coach nobody"        => :order(:hire(:nobody))
   "rest 4"              => :order(:schedule([4], :rest(:home)))
   "rest 51-2, 7 1 away" => :order(:schedule([51, 52, 1, 2, 7], :rest(:away)))
 }

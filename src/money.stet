@@ -2,8 +2,11 @@
 
 pub table Item | label: Str {
   prize        | "prize money"
+  league       | "league fee"
   fares        | "fares"
   hotel        | "hotel"
+  coach        | "coach"
+  signing      | "signing fee"
   living       | "rent and kit"
   fine         | "late withdrawal"
 }

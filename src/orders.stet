@@ -1,12 +1,14 @@
 // The decisions that the user can make. Nothing else changes a career.
-import ./calendar { WeekNumber }
+import ./calendar { Surface, WeekNumber }
+import ./coaching { Coach }
 import ./entries { Wish }
 import ./travel { Style }
 
 // Where a week without a tournament is spent. `away` is wherever the player already is.
 pub type Base = home | away
 
-pub type Activity = rest(Base)
+// `league` is a week of club matches at home, for money and no points.
+pub type Activity = rest(Base) | train(Surface, Base) | league
 
 // An entry in the tournament of a week. A week's number means the next week that has it.
 pub data Choice { week: WeekNumber, wish: Wish }
@@ -16,6 +18,7 @@ pub type Order =
   | withdraw(WeekNumber)
   | schedule(List<WeekNumber>, Activity)
   | travel(Style)
+  | hire(Coach)
   | play_week
 
 pub type Refusal =
@@ -24,3 +27,4 @@ pub type Refusal =
   | entries_closed(WeekNumber)
   | already_accepted(WeekNumber)
   | not_entered(WeekNumber)
+  | cannot_afford(Coach)

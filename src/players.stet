@@ -10,7 +10,8 @@ pub const debut_age = 18
 pub const retirement_age = 34
 
 // `talent` is the player's strength at their peak. `knack` is what each Surface adds to it, and
-// `form` drifts from week to week.
+// `form` drifts from week to week. Only the user's player has `practice`, which is in hundredths
+// for each Surface, or a coach's `guidance`. A rival's routine is part of their talent.
 pub data Player {
   name: Text,
   home: Country,
@@ -19,6 +20,8 @@ pub data Player {
   knack: [Strength; 3],
   form: Strength = 0,
   body: Body = Body {},
+  practice: [Int; 3] = [0, 0, 0],
+  guidance: Strength = 0,
 }
 
 // Talent has a long tail: a few players are far better than the rest, who are packed together.
@@ -43,8 +46,13 @@ fn age_handicap(age: Int) -> Strength {
 // How good the player is when fresh, apart from form and surface.
 pub fn Player.level(self) -> Strength { @talent - age_handicap(@age) }
 
+// How good the player is on a surface when fresh, apart from form.
+pub fn Player.skill(self, surface: Surface) -> Strength {
+  @level() + @knack[Int(surface)] + @practice[Int(surface)] / 100 + @guidance
+}
+
 pub fn Player.strength(self, surface: Surface) -> Strength {
-  @level() + @knack[Int(surface)] + @form - @body.handicap()
+  @skill(surface) + @form - @body.handicap()
 }
 
 pub fn Player.drift_form(edit self, edit rng: Rng) { @form = @form * 9 / 10 + rng.between(-20, 20) }

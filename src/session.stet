@@ -7,6 +7,7 @@ import ./commands { Mistake, Verb, View }
 import ./defense
 import ./listings
 import ./money { dollars }
+import ./office
 import ./orders { Order, Refusal }
 import ./planner
 import ./tour { deadline_weeks }
@@ -44,6 +45,9 @@ fn show(career: Career, view: View) -> Text {
     :rankings(around) => listings.rankings_page(career, around)
     :entry_list(event) => listings.entry_list_page(career, event)
     :results(event) => listings.results_page(career, event)
+    :coaches => office.coaches_page(career)
+    :styles => office.styles_page(career)
+    :status => office.status_page(career)
     :help => help()
   }
 }
@@ -61,6 +65,7 @@ fn carry_out(edit career: Career, order: Order) -> Text {
     :withdraw(week) => plans_text(career, [week])
     :schedule(weeks, _) => plans_text(career, weeks)
     :travel(style) => "From now on you travel {style.name}.\n"
+    :hire(coach) => "{career.player().surname()} now has {coach.title}.\n"
     :play_week => bulletin.bulletin(career)
   }
 
@@ -129,6 +134,8 @@ fn refusal_text(refusal: Refusal) -> Text {
     :listed_twice(choice) => "{code_of(choice.week - 1, choice.wish.event)} is listed twice."
     :entries_closed(week) => "Entries for week {week} have closed."
     :already_accepted(week) => "You're on an entry list in week {week}. Type withdraw {week} first."
+    :cannot_afford(coach) =>
+      "It takes {dollars(coach.signing_fee())} in hand to sign {coach.title}."
     :not_entered(week) => "You have no entry in week {week}."
   }
 }

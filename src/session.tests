@@ -28,3 +28,11 @@ test "a run of weeks stops at a missed cut" {
   expect after(["rest 3-20", "enter 5a!", "next 20"])
     .contains("Stopped   An entry was turned down.")
 }
+
+test "the status and the price lists follow the user's choices" {
+  expect after(["coach club"])
+    == "Gallo now has a club coach.\nThat cost $1,000, which leaves $2,000.\n"
+  expect after(["coach elite"]) == "It takes $14,000 in hand to sign an elite coach.\n"
+  expect after(["coach club", "coach"]).contains("club*") and after(["travel"]).contains("budget*")
+  expect after(["coach club", "status"]).contains("A week at home costs $600")
+}

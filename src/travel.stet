@@ -17,6 +17,8 @@ pub table Style | cents_per_km: Int | hotel: Int | km_per_fatigue: Int | hotel_f
 // Baggage and transfers, however short the journey is.
 const fare_minimum = 80
 
+pub fn Style.fare(self, km: Int) -> Int { fare_minimum + km * @cents_per_km / 100 }
+
 pub data Trip { km: Int, fare: Int, hotel: Int, fatigue: Int }
 
 // Returns what it takes to go to a place and spend the week there.
@@ -25,7 +27,7 @@ pub fn trip(from: Location, to: Location, style: Style) -> Trip {
   is_away = to.town is not none
   Trip {
     km,
-    fare: if km == 0 { 0 } else { fare_minimum + km * style.cents_per_km / 100 },
+    fare: if km == 0 { 0 } else { style.fare(km) },
     hotel: if is_away { style.hotel } else { 0 },
     fatigue: km / style.km_per_fatigue + if is_away { style.hotel_fatigue } else { 0 },
   }

@@ -74,6 +74,9 @@ pub fn activity_text(activity: Activity) -> Text {
   match activity {
     :rest(:home) => "rest at home"
     :rest(:away) => "rest without moving on"
+    :train(surface, :home) => "train on {surface.name} at home"
+    :train(surface, :away) => "train on {surface.name} without moving on"
+    :league => "play club league for a fee"
   }
 }
 
@@ -105,9 +108,10 @@ pub fn acceptance_text(career: Career, week: Week, event: Size) -> Text {
 
 // Says what's arranged for a week.
 pub fn plan_text(career: Career, week: Week) -> Text {
-  if career.accepted_in(week) is some(event) { return acceptance_text(career, week, event) }
   match career.engagement(week) {
+    :tournament(event) if not career.is_open(week) => acceptance_text(career, week, event)
     :tournament(_) => "entering {wishes_text(week, career.wishes_for(week))}"
+    :off(activity) if career.is_injured_in(week) => "{activity_text(activity)} (injured)"
     :off(activity) =>
       "{activity_text(activity)}{if career.plans.has(week) { "" } else { " (no plans)" }}"
   }
