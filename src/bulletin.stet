@@ -1,6 +1,6 @@
 // The bulletin that follows each week.
 import ./calendar { Week, events_in, number_of }
-import ./career { Career, Report }
+import ./career { Career, Report, overdraft_limit }
 import ./defense
 import ./money { Statement, dollars }
 import ./ranking { PlayerId }
@@ -17,7 +17,7 @@ pub fn bulletin(career: Career) -> Text {
     + section("Ranking", [ranking_change(career, report)])
     + section("Expiring", [defense.warning(career)])
     + section("Body", body_news(career, report))
-    + section("Cash", [statement_text(report.statement)])
+    + section("Cash", cash_news(report.statement))
     + section("Entries", entry_news(career))
 }
 
@@ -82,6 +82,7 @@ fn ranking_change(career: Career, report: Report) -> Text {
   gain = career.points() - report.points_before
   change = if gain == 0 { "" } else { " ({signed(gain)})" }
   var text = "{ordinal(career.rank())}, {move}, with {points_text(career.points())}{change}."
+  if career.rank() < report.best_rank_before { text.add(" A new best!") }
   for result in career.results() {
     if result.expires() == career.week() and result.points > 0 {
       text.add(
@@ -104,7 +105,16 @@ fn body_news(career: Career, report: Report) -> List<Text> {
   [text]
 }
 
-pub fn statement_text(statement: Statement) -> Text {
+fn cash_news(statement: Statement) -> List<Text> {
+  var lines: List<Text> = [statement_text(statement)]
+  if -overdraft_limit <= statement.closing < 0 {
+    lines.push("OVERDRAWN. The career is over if a week ends below {dollars(-overdraft_limit)}.")
+  }
+
+  lines
+}
+
+fn statement_text(statement: Statement) -> Text {
   lines = statement.lines.map(
     line => "{line.item.label} {if line.amount >= 0 { "+" } else { "" }}{dollars(line.amount)}"
   )

@@ -1,11 +1,11 @@
 // The user's player: their plans, their whereabouts and their money.
 import ./body { Condition, Effort }
-import ./calendar { Week, WeekNumber, events_in, next_week_numbered, weeks_in_year }
+import ./calendar { Week, WeekNumber, events_in, next_week_numbered, number_of, weeks_in_year }
 import ./coaching { Coach }
 import ./entries { Wish }
 import ./money { Account, Line, Statement }
 import ./orders { Activity, Base, Choice, Order, Refusal }
-import ./players { Player }
+import ./players { Player, retirement_age }
 import ./ranking { PlayerId, Result }
 import ./tour { Instructions, Tour, deadline_weeks }
 import ./travel { Location, Style, Trip }
@@ -17,6 +17,7 @@ const starting_cash = 3000
 const starting_practice = 25
 pub const living_cost = 350
 pub const withdrawal_fine = 500
+pub const overdraft_limit = 2500
 
 // The tour plays this long before the user arrives, so that every ranking has been earned.
 pub const first_week = 2 * weeks_in_year
@@ -33,11 +34,15 @@ pub data Report {
   statement: Statement,
   rank_before: Int,
   points_before: Int,
+  best_rank_before: Int,
   condition_before: Condition,
 
   // The coming week's event, if an injury has just taken the player off its list.
   forced_out_of: Size?,
 }
+
+pub data SeasonEnd { rank: Int, points: Int, cash: Int }
+pub type Ending = broke | retired
 
 pub type Career {
   pub readonly tour: Tour,
@@ -48,6 +53,8 @@ pub type Career {
   pub readonly coach: Coach = :nobody,
   pub readonly plans: Map<Week, Plan> = Map(),
   pub readonly report: Report? = none,
+  pub readonly best_rank: Int = starting_rank,
+  pub readonly season_ends: List<SeasonEnd> = [],
 }
 
 pub fn Career.new(seed: u64) -> Career {
@@ -98,6 +105,7 @@ pub fn Career.obey(edit self, order: Order) fails Refusal {
   // An order that's refused changes nothing.
   claim if fails { identical(self, old self) }
 
+  if @ending() is not none { fail Refusal.career_over }
   match order {
     :enter(choices) => @enter(choices)
     :withdraw(number) => @withdraw(number)
@@ -252,11 +260,29 @@ fn Career.play_week(edit self) {
     statement: @account.issue_statement(),
     rank_before,
     points_before,
+    best_rank_before: @best_rank,
     condition_before,
     forced_out_of: if @accepted_in(week + 1) is none { next_event } else { none },
   }
+
+  @best_rank = min(@best_rank, @rank())
+  if number_of(week) == weeks_in_year { @season_ends.push(@season_end()) }
 }
 
 pub fn Career.result_in(self, week: Week) -> Result? {
   @results().last_where(result => result.week == week)
+}
+
+pub fn Career.season_end(self) -> SeasonEnd {
+  SeasonEnd { rank: @rank(), points: @points(), cash: @account.balance }
+}
+
+pub fn Career.has_just_ended_season(self) -> Bool {
+  number_of(@week()) == 1 and @week() > first_week
+}
+
+// The bank only looks at the weekly statement, so a fine can still be made good by a prize.
+pub fn Career.ending(self) -> Ending? {
+  if (try @report).statement.closing < -overdraft_limit { return :broke }
+  if @player().age >= retirement_age { :retired } else { none }
 }

@@ -107,3 +107,13 @@ test "training adds skill and the league pays, but neither happens while injured
   expect career.player().skill(:clay) <= trained
   expect career.last_lines() == [Line { item: :living, amount: -350 }]
 }
+
+test "the player retires when the season in which they're 33 ends" {
+  var career = new_career
+  name = career.player().name
+  career.tour.players[career.id].age = 33
+  career.obey(:schedule(List.filled_by(52, at => at + 1), :league))
+  play_weeks(edit career, 52)
+  expect career.ending() == :retired and career.player().name == name
+  expect career.obey(:play_week) fails :career_over
+}

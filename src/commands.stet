@@ -16,6 +16,7 @@ pub type View =
   | coaches
   | styles
   | status
+  | history
   | results(Choice?)
   | help
 
@@ -32,6 +33,7 @@ pub table Verb | usage: Str                   | purpose: Str {
   status       | "status"                     | "your player's game, body and money"
   plan         | "plan"                       | "your plans, and what they will cost"
   points       | "points"                     | "your results, and when each expires"
+  history      | "history"                    | "your seasons and titles so far"
   rankings     | "rankings [RANK]"            | "the players around you, or around a rank"
   list         | "list EVENT"                 | "who has entered, once the deadline has passed"
   results      | "results [EVENT]"            | "last week's finals, or one whole draw"
@@ -70,6 +72,7 @@ fn parse_operands(verb: Verb, words: [Str]) -> Command? {
     :next => :next(if words.is_empty() { 1 } else { try parse_positive(try only(words)) })
     :calendar => :show(:calendar(if words.is_empty() { [] } else { try parse_weeks(words) }))
     :status => alone(words, :show(:status))
+    :history => alone(words, :show(:history))
     :plan => alone(words, :show(:plan))
     :points => alone(words, :show(:points))
     :rankings =>

@@ -28,3 +28,4 @@ pub type Refusal =
   | already_accepted(WeekNumber)
   | not_entered(WeekNumber)
   | cannot_afford(Coach)
+  | career_over

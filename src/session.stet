@@ -5,6 +5,7 @@ import ./calendar { WeekNumber, code_of, events_in }
 import ./career { Career }
 import ./commands { Mistake, Verb, View }
 import ./defense
+import ./history
 import ./listings
 import ./money { dollars }
 import ./office
@@ -48,6 +49,7 @@ fn show(career: Career, view: View) -> Text {
     :coaches => office.coaches_page(career)
     :styles => office.styles_page(career)
     :status => office.status_page(career)
+    :history => history.history_page(career)
     :help => help()
   }
 }
@@ -90,9 +92,17 @@ fn plans_text(career: Career, numbers: [WeekNumber]) -> Text {
 }
 
 fn play_on(edit career: Career, weeks: Int) -> Text {
+  if career.ending() is not none { return "{refusal_text(:career_over)}\n" }
+
   var text = ""
   for week in 1..=weeks {
     text.add(carry_out(edit career, :play_week))
+    if career.ending() is some(ending) { return text + history.farewell(career, ending) }
+    if career.has_just_ended_season() {
+      text.add(history.season_review(career))
+      break
+    }
+
     if week < weeks and reason_to_stop(career) is some(reason) {
       text.add(section("Stopped", [reason]))
       break
@@ -136,6 +146,7 @@ fn refusal_text(refusal: Refusal) -> Text {
     :already_accepted(week) => "You're on an entry list in week {week}. Type withdraw {week} first."
     :cannot_afford(coach) =>
       "It takes {dollars(coach.signing_fee())} in hand to sign {coach.title}."
+    :career_over => "This career is over. You can still look around, or quit."
     :not_entered(week) => "You have no entry in week {week}."
   }
 }

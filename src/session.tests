@@ -36,3 +36,21 @@ test "the status and the price lists follow the user's choices" {
   expect after(["coach club", "coach"]).contains("club*") and after(["travel"]).contains("budget*")
   expect after(["coach club", "status"]).contains("A week at home costs $600")
 }
+
+test "an idle player goes broke, after a warning, and then takes no more orders" {
+  var career = new_career
+  _ = respond(edit career, "rest 1-52")
+  expect respond(edit career, "next 52").text.contains("OVERDRAWN")
+    and career.account.balance == -150
+  for _ in 0..6 {
+    expect not respond(edit career, "next").text.contains("The end")
+  }
+
+  expect respond(edit career, "next").text
+    .words()
+    .list()
+    .join(" ")
+    .contains("the bank has stopped the card")
+  expect respond(edit career, each("next", "league 30")).text.starts_with("This career is over.")
+  expect career.account.balance == -2600
+}
