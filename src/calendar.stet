@@ -80,8 +80,8 @@ const main_tour: List<Swing> = [
   (46, :tour_250, :hard, :france, "Metz"),
 ]
 
-// Europe, the Americas and Asia each have a Challenger every week of the season.
-const challengers: List<Swing> = [
+// These three circuits each have a Challenger every week of the season.
+const europe: List<Swing> = [
   (3, :challenger_75, :hard, :france, "Quimper, Rennes, Cherbourg, Pau, Lille"),
   (8, :challenger_75, :hard, :spain, "Tenerife, Las Palmas, Alicante"),
   (11, :challenger_75, :clay, :spain, "Murcia, Girona, Marbella"),
@@ -94,6 +94,9 @@ const challengers: List<Swing> = [
   (40, :challenger_75, :hard, :france, "Orleans, Roanne, Brest, Nantes"),
   (44, :challenger_75, :hard, :sweden, "Malmo, Gothenburg, Uppsala"),
   (47, :challenger_75, :hard, :italy, "Bergamo, Rovereto, Andria"),
+]
+
+const americas: List<Swing> = [
   (3, :challenger_75, :clay, :argentina, "Tigre, Rosario, Santa Fe, Mendoza"),
   (7, :challenger_75, :clay, :brazil, "Piracicaba, Santos, Curitiba"),
   (10, :challenger_75, :hard, :mexico, "Monterrey, Puebla, Merida, Morelos, Leon"),
@@ -105,6 +108,9 @@ const challengers: List<Swing> = [
   (38, :challenger_75, :clay, :argentina, "Salta, Tucuman, La Plata, Neuquen"),
   (42, :challenger_75, :clay, :brazil, "Campinas, Sao Paulo, Brasilia, Florianopolis"),
   (46, :challenger_75, :hard, :usa, "Knoxville, Champaign, Austin, Phoenix"),
+]
+
+const asia_pacific: List<Swing> = [
   (3, :challenger_75, :hard, :australia, "Canberra, Bendigo, Burnie, Launceston"),
   (7, :challenger_75, :hard, :india, "Chennai, Bengaluru, Delhi, Kolkata"),
   (11, :challenger_75, :hard, :japan, "Kyoto, Yokohama, Nagoya, Fukuoka"),
@@ -131,15 +137,26 @@ const season: List<List<Event>> = build_season()
 
 fn build_season() -> List<List<Event>> {
   var weeks = List.filled(weeks_in_year, List<Event>())
-  for (first_week, tier, surface, country, towns) in main_tour + challengers {
-    for stop, town in towns.split_text(", ").list() {
-      // The third stop of a Challenger swing is its big one.
-      level: Tier = if tier == :challenger_75 and stop == 2 { :challenger_125 } else { tier }
-      weeks[first_week - 1 + stop].push(Event { town, country, tier: level, surface })
+  for (number, event) in main_tour.flat_map(stops) { weeks[number - 1].push(event) }
+  for turn, circuit in [europe, americas, asia_pacific] {
+    for (number, event) in circuit.flat_map(stops) {
+      // The circuits take turns to hold a big one.
+      weeks[number - 1].push(
+        if number % 4 == turn { Event { ..event, tier: :challenger_125 } } else { event }
+      )
     }
   }
 
   for number in first_playing_week..=last_playing_week { weeks[number - 1].extend(resorts) }
   for edit events in weeks { events.sort_by(event => Int(event.tier)) }
   weeks
+}
+
+fn stops(swing: Swing) -> List<(Int, Event)> {
+  (first_week, tier, surface, country, names) = swing
+  towns = names.split_text(", ").list()
+  List.filled_by(
+    towns.size,
+    at => (first_week + at, Event { town: towns[at], country, tier, surface }),
+  )
 }

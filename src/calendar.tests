@@ -3,6 +3,7 @@ test "each playing week has three Challengers and two Futures, and the others ar
     events = events_in(week)
     if 3 <= number_of(week) <= 49 {
       expect events.count(event => event.tier is :challenger_75 | :challenger_125) == 3
+      expect events.count(event => event.tier == :challenger_125) <= 1
       expect events.count(event => event.tier == :futures) == 2
     } else {
       expect events.is_empty()

@@ -17,7 +17,7 @@ const starting_cash = 3000
 const starting_practice = 25
 pub const living_cost = 350
 pub const withdrawal_fine = 500
-pub const overdraft_limit = 2500
+pub const overdraft_limit = 4000
 
 // The tour plays this long before the user arrives, so that every ranking has been earned.
 pub const first_week = 2 * weeks_in_year

@@ -1,4 +1,5 @@
 import ./helpers { choice, new_career, play_weeks }
+import ./tiers { Tier }
 
 // Week 3's fifth event is the Challenger in Canberra, and it's now the Monday of week 2.
 fn accepted_in_canberra() -> Career {
@@ -116,4 +117,14 @@ test "the player retires when the season in which they're 33 ends" {
   play_weeks(edit career, 52)
   expect career.ending() == :retired and career.player().name == name
   expect career.obey(:play_week) fails :career_over
+}
+
+test "the main tour's lists are full, so a ranking of 200 doesn't walk into a Masters" {
+  for week in 0..52 {
+    for index, event in events_in(week) {
+      cut = new_career.tour.latest_cut(week, index) else panic("every event has been played")
+      if Int(event.tier) <= Int(Tier.tour_250) { expect cut.direct is not none }
+      if event.tier == :masters { expect cut.qualifying is some(last) and last < 200 }
+    }
+  }
 }

@@ -27,7 +27,7 @@ test "the plan's cash is what a player ends with, apart from what winning adds" 
 
   [canberra, melbourne] = career.results().last_items(2) else panic("both were played")
   winnings = events_in(2)[4].tier.prize(canberra.stage)
-    - 600
+    - 700
     + events_in(4)[0].tier.prize(melbourne.stage)
     - 5500
   expect page.lines()[8].ends_with(" {dollars(career.account.balance - winnings)}")

@@ -32,7 +32,7 @@ pub fn choose(edit rng: Rng, player: Player, rank: Int, events: [Event]) -> List
 
 table is_worth_entering(tier: Tier, rank: Int) -> Bool {
   :major                | 1..=320  => true
-  :masters or :tour_500 | 1..=170  => true
+  :masters or :tour_500 | 1..=220  => true
   :tour_250             | 10..=240 => true
   :challenger_125       | 75..=400 => true
   :challenger_75        | _        => rank >= 105
@@ -45,6 +45,7 @@ table is_worth_entering(tier: Tier, rank: Int) -> Bool {
 table percent_keen(tier: Tier, rank: Int) -> Int {
   :major   | _       => 200
   :masters | 1..=60  => 130
+  :masters | _       => 90
   _        | 1..=30  => 45
   _        | 1..=100 => 65
   _        | _       => 75

@@ -9,7 +9,7 @@ fn after(lines: [Str]) -> Text {
 
 test "an order is confirmed, or refused with its reason" {
   expect after(["enter 5a! 5d"]).words().list().join(" ")
-    == "Week 5 entering Melbourne (Major, hard) if in the main draw, or else Burnie (Challenger 125, hard)"
+    == "Week 5 entering Melbourne (Major, hard) if in the main draw, or else Burnie (Challenger 75, hard)"
   expect after(["enter 5z"]) == "There's no event 5z.\n"
   expect after(["next", "enter 3a"]) == "Entries for week 3 have closed.\n"
   expect after(["next", "rest 1"]) == "Week 1    Next season: rest at home\n"
@@ -31,7 +31,7 @@ test "a run of weeks stops at a missed cut" {
 
 test "the status and the price lists follow the user's choices" {
   expect after(["coach club"])
-    == "Gallo now has a club coach.\nThat cost $1,000, which leaves $2,000.\n"
+    == "{new_career.player().surname()} now has a club coach.\nThat cost $1,000, which leaves $2,000.\n"
   expect after(["coach elite"]) == "It takes $14,000 in hand to sign an elite coach.\n"
   expect after(["coach club", "coach"]).contains("club*") and after(["travel"]).contains("budget*")
   expect after(["coach club", "status"]).contains("A week at home costs $600")
@@ -42,7 +42,7 @@ test "an idle player goes broke, after a warning, and then takes no more orders"
   _ = respond(edit career, "rest 1-52")
   expect respond(edit career, "next 52").text.contains("OVERDRAWN")
     and career.account.balance == -150
-  for _ in 0..6 {
+  for _ in 0..11 {
     expect not respond(edit career, "next").text.contains("The end")
   }
 
@@ -52,5 +52,5 @@ test "an idle player goes broke, after a warning, and then takes no more orders"
     .join(" ")
     .contains("the bank has stopped the card")
   expect respond(edit career, each("next", "league 30")).text.starts_with("This career is over.")
-  expect career.account.balance == -2600
+  expect career.account.balance == -4350
 }

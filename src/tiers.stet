@@ -51,8 +51,8 @@ table prizes_by_stage(tier: Tier) -> [u16; 11] {
   :masters        => [5000, 2700, 1500, 800, 420, 230, 130, 0, 0, 60, 32]
   :tour_500       => [2200, 1200, 640, 330, 170, 90, 0, 0, 0, 42, 24]
   :tour_250       => [600, 350, 200, 120, 70, 42, 0, 0, 0, 21, 11]
-  :challenger_125 => [150, 88, 52, 30, 18, 11, 0, 0, 0, 5, 3]
-  :challenger_75  => [80, 47, 28, 16, 10, 6, 0, 0, 0, 3, 2]
+  :challenger_125 => [170, 100, 58, 34, 20, 12, 0, 0, 0, 6, 3]
+  :challenger_75  => [90, 54, 32, 19, 11, 7, 0, 0, 0, 3, 2]
   :futures        => [32, 19, 11, 7, 4, 2, 0, 0, 0, 0, 0]
 }
 
