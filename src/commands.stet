@@ -18,6 +18,7 @@ pub type View =
   | status
   | history
   | results(Choice?)
+  | rules
   | help
 
 pub table Verb | usage: Str                   | purpose: Str {
@@ -37,6 +38,7 @@ pub table Verb | usage: Str                   | purpose: Str {
   rankings     | "rankings [RANK]"            | "the players around you, or around a rank"
   list         | "list EVENT"                 | "who has entered, once the deadline has passed"
   results      | "results [EVENT]"            | "last week's finals, or one whole draw"
+  rules        | "rules"                      | "how rankings and entry work, and what events pay"
   help         | "help"                       | "this list"
   quit         | "quit"                       | "leave the game"
 }
@@ -80,6 +82,7 @@ fn parse_operands(verb: Verb, words: [Str]) -> Command? {
     :list => :show(:entry_list(try parse_choice(try only(words))))
     :results =>
       :show(:results(if words.is_empty() { none } else { try parse_choice(try only(words)) }))
+    :rules => alone(words, :show(:rules))
     :help => :show(:help)
     :quit => alone(words, :quit)
   }

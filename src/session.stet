@@ -11,6 +11,7 @@ import ./money { dollars }
 import ./office
 import ./orders { Order, Refusal }
 import ./planner
+import ./rulebook
 import ./tour { deadline_weeks }
 import ./words { section }
 
@@ -24,7 +25,10 @@ pub fn welcome(career: Career) -> Text {
   words.heading("Defending the Points")
     + section("Your job", [story])
     + section("Expiring", [defense.warning(career)])
-    + section("To begin", ["Type calendar to see what's on, or help for all the commands."])
+    + section("To begin", [
+      "Type calendar to see what's on, enter to sign up (as in enter 5a), and next to play a week.",
+      "There's also help, and rules.",
+    ])
     + bulletin.outlook(career)
 }
 
@@ -50,6 +54,7 @@ fn show(career: Career, view: View) -> Text {
     :styles => office.styles_page(career)
     :status => office.status_page(career)
     :history => history.history_page(career)
+    :rules => rulebook.rules_page()
     :help => help()
   }
 }
