@@ -45,6 +45,10 @@ pub data SeasonEnd { rank: Int, points: Int, cash: Int }
 pub type Ending = broke | retired
 
 pub type Career {
+  // The seed and the journal, which has every order that was obeyed, decide all the rest.
+  pub readonly seed: u64,
+  pub readonly journal: List<Order> = [],
+
   pub readonly tour: Tour,
   pub readonly id: PlayerId,
   pub readonly account: Account,
@@ -71,7 +75,7 @@ pub fn Career.new(seed: u64) -> Career {
   player.practice = [100 * starting_practice; 3]
   player.body.condition = :fit
   location = Location { country: player.home, town: none }
-  Career { tour: world, id, account: Account.new(starting_cash), location }
+  Career { seed, tour: world, id, account: Account.new(starting_cash), location }
 }
 
 pub fn Career.week(self) -> Week { @tour.week() }
@@ -114,6 +118,8 @@ pub fn Career.obey(edit self, order: Order) fails Refusal {
     :hire(coach) => @hire(coach)
     :play_week => @play_week()
   }
+
+  @journal.push(order)
 }
 
 // Replaces the plans for each week that the choices name.

@@ -2,28 +2,41 @@
 import cli
 import io
 import ./career { Career }
+import ./saving
 import ./session
 
 // Manage a struggling tennis professional whose ranking points expire after a year.
 data Options {
-  seed: u64?,  // the same seed gives the same tour
+  file: cli.File?,  // save the career here as you play, and resume it if it's there
+  seed: u64?,       // the same seed gives the same tour
 }
 
-Options is cli.Cli { seed as "--seed N" }
+Options is cli.Cli { file as "FILE", seed as "--seed N" }
 
 fn play(options: Options) {
-  var career = Career.new(options.seed else u64(Random.below(1_000_000)))
-  io.write_stdout(session.welcome(career))
+  var file = if options.file is some(named) { saving.open(named.path()) } else { none }
+  resumed = if file is some(opened) { opened.load(options.seed) } else { none }
+  var career = resumed else Career.new(options.seed else u64(Random.below(1_000_000)))
+  var reply = session.Reply { text: session.welcome(career, is_saved: file is not none) }
   var input = io.stdin()
-  while input.read_line() is some(line) {
-    reply = session.respond(edit career, line.utf8_lossy())
+  loop {
+    // Saving comes first, so that the user never sees a week that could be lost.
+    if edit file is some(opened) { opened.save(career) }
     io.write_stdout(reply.text)
     if reply.is_last { return }
+    line = input.read_line() else return
+    reply = session.respond(edit career, line.utf8_lossy())
   }
 }
 
 fn main() -> u8 {
   options = cli.read<Options>("points") catch e { return cli.report(e) }
-  play(options) catch e { return io.report(1, "points: {e}") }
+  play(options) catch e {
+    return match e {
+      saving.Problem(problem) => io.report(1, "points: {problem.message}")
+      io.Error(error) => io.report(1, "points: {error}")
+    }
+  }
+
   0
 }

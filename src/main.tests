@@ -1,12 +1,69 @@
 // These tests run the real main on a simulated machine.
-import server/scenarios { run_command }
+import server/scenarios {
+  CommandResult, becomes_true, read_file, read_file_bytes, run_command, set_disk_fault,
+  start_command,
+}
+
+fn with_game(scene: fn()) {
+  scenarios.run(main, autostart: false, files: [("notes", "hello")], scene)
+}
 
 test "plays until the user quits" with scenarios {
-  scenarios.run(main, autostart: false, () => {
+  with_game(() => {
     game = run_command("--seed 1", input: "enter 3e\nnext\nquit\nnext\n")
     expect game.exit_code == 0 and game.stderr == "" and game.stdout.contains("ranked 200th")
     expect game.stdout.contains("Accepted for week 3: Canberra")
       and not game.stdout.contains("Season 1, week 2")
     expect run_command("--seed many").exit_code == 2
+  })
+}
+
+test "a resumed career goes on just as if it had never stopped" with scenarios {
+  set_time_limit(120s)
+  with_game(() => {
+    start = "coach club\ntrain 1-2 clay\nenter 3e 4d! 5a\nnext 2\n"
+    rest = "next\nnext\nnext\nstatus\n"
+    whole = run_command("--seed 2", input: start + rest).stdout
+    expect run_command("career --seed 2", input: start).exit_code == 0
+    resumed = run_command("career", input: rest).stdout
+    expect resumed.cut_text("== Season 1, week 3").1 is some(tail) and whole.ends_with(tail)
+    expect run_command("career --seed 3") == CommandResult {
+      exit_code: 1,
+      stderr: "points: that career was started with another seed\n",
+    }
+  })
+}
+
+test "a file that isn't a career is left alone" with scenarios {
+  with_game(() => {
+    expect run_command("notes", input: "next\n")
+      == CommandResult { exit_code: 1, stderr: "points: that file isn't a saved career\n" }
+    expect read_file("notes") == "hello"
+  })
+}
+
+test "of two games on one file, the second to move stops, and overwrites nothing" with scenarios {
+  set_time_limit(120s)
+  with_game(() => {
+    slow = start_command("career --seed 1", has_terminal: true)
+    expect becomes_true(1m, () => slow.terminal_output().contains("It's Monday"))
+    expect run_command("career", input: "next\n").exit_code == 0
+    saved = read_file_bytes("career")
+    slow.type_text("coach club\n")
+    expect slow.wait_for_exit(1m) == 1
+      and slow.terminal_output().contains("another game has changed")
+    expect read_file_bytes("career") == saved
+  })
+}
+
+test "a week that can't be saved isn't shown, and the old save survives" with scenarios {
+  set_time_limit(120s)
+  with_game(() => {
+    expect run_command("career --seed 1").exit_code == 0
+    saved = read_file_bytes("career")
+    set_disk_fault(:full)
+    game = run_command("career", input: "next\n")
+    expect game.exit_code == 1 and not game.stdout.contains("== Season 1, week 1")
+    expect read_file_bytes("career") == saved
   })
 }
