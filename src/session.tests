@@ -1,3 +1,4 @@
+import ./coaching { Coach }
 import ./helpers { new_career }
 
 // Returns the reply to the last line.
@@ -53,4 +54,69 @@ test "an idle player goes broke, after a warning, and then takes no more orders"
     .contains("the bank has stopped the card")
   expect respond(edit career, each("next", "league 30")).text.starts_with("This career is over.")
   expect career.account.balance == -4350
+}
+
+type Ahead = Int where 0 <= it <= 4
+type Letter = u8 where 'a' <= it <= 'h'
+
+type Step =
+  | enter(Ahead, Letter, Letter)
+  | withdraw(Ahead)
+  | train_away(Ahead)
+  | league(Ahead)
+  | hire(Coach)
+  | next
+
+type Steps = List<Step> where it.size <= 30
+
+fn typed(step: Step, now: Int) -> Text {
+  match step {
+    :enter(ahead, first, second) => "enter {now + ahead}{Char(first)}! {now + ahead}{Char(second)}"
+    :withdraw(ahead) => "withdraw {now + ahead}"
+    :train_away(ahead) => "train {now + ahead} grass away"
+    :league(ahead) => "league {now + ahead}"
+    :hire(coach) => "coach {coach.name}"
+    :next => "next"
+  }
+}
+
+// Reads the amounts in a bulletin's statement, as a user would: the balance, and then each line.
+fn printed_amounts(bulletin: Str) -> List<Int> {
+  statement = (bulletin.cut_text("\nCash").1 else "").cut('.').0
+  statement.words().filter(word => word.has('$')).map(word => {
+    word.replace("$", "").replace(",", "").to_int() else panic("an amount is a number")
+  })
+}
+
+test "whatever is typed, the bulletins account for every dollar and only entries are played" (
+  steps: Steps,
+) {
+  set_time_limit(120s)
+  var career = new_career, cash = 3000, asked = Set<Text>()
+  for step in steps + [Step.next, :next, :next] {
+    if career.ending() is not none { break }
+    week = career.week()
+    line = typed(step, calendar.number_of(week))
+    reply = respond(edit career, line).text
+    if step is :enter(ahead, _, _) and ahead >= 2 {
+      for code in line.words() { asked.add("{code.trim_suffix("!")}") }
+    }
+
+    if step == :next {
+      amounts = printed_amounts(reply)
+      cash += amounts[1..].sum()
+      expect amounts[0] == cash and career.account.balance == cash
+      if career.result_in(week) is some(result) { expect asked.has(code_of(week, result.event)) }
+    }
+
+    for view in ["plan", "calendar", "status"] {
+      expect not respond(edit career, view).text.is_empty()
+    }
+  }
+}
+
+test "no operand makes a command panic" (verb: Verb, week: Ahead, letter: Letter, rest: Text) {
+  var career = new_career
+  _ = respond(edit career, "{verb.name} {week}{each("", "{Char(letter)}")}{each("", rest)}")
+  expect career.week() - new_career.week() <= 52
 }
