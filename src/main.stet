@@ -34,6 +34,7 @@ fn main() -> u8 {
   play(options) catch e {
     return match e {
       saving.Problem(problem) => io.report(1, "points: {problem.message}")
+      io.Error(error) if error.reason is :closed => 141  // The reader has gone, as after `| head`.
       io.Error(error) => io.report(1, "points: {error}")
     }
   }

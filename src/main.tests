@@ -67,3 +67,11 @@ test "a week that can't be saved isn't shown, and the old save survives" with sc
     expect read_file_bytes("career") == saved
   })
 }
+
+test "a reader that goes away ends the game quietly" with scenarios {
+  with_game(() => {
+    game = start_command("--seed 1")
+    game.close_output()
+    expect game.wait_for_exit(1m) == 141
+  })
+}
