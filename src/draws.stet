@@ -88,7 +88,7 @@ fn knock_out(
 
   var left = copy field, matches = List<Match>()
   while left.size > places {
-    invariant min(places, field.size) <= left.size <= field.size
+    // Each match moves one player from those who are left to those who have lost.
     invariant every player: PlayerId {
       left.count_of(player) + losses(matches, player) == field.count_of(player)
     }

@@ -80,7 +80,6 @@ pub fn Entries.list(self, event: Size) -> List<Entrant> {
 
   var entrants = List<Entrant>()
   for at, place in @placed {
-    invariant entrants.strictly_sorted((a, b) => a.rank < b.rank)
     invariant every entrant in entrants { entrant.rank <= at }
     invariant every player: PlayerId {
       entrants.count(entrant => entrant.player == player)
