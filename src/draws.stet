@@ -18,10 +18,14 @@ pub fn play_tournament(
   entrants: [PlayerId],
   play: fn(PlayerId, PlayerId, Stage) -> Outcome,
 ) -> Tournament {
+  proved require every player: PlayerId { entrants.count_of(player) <= 1 }
   claim (result.champion is none) == entrants.is_empty()
 
   // Each entrant is either the champion or the loser of one match, and nobody else is either.
   claim every player: PlayerId { result.appearances(player) == entrants.count_of(player) }
+
+  claim nobody_plays_on_after_losing(result.matches)
+  claim result.follows_list(tier, entrants)
 
   direct = min(entrants.size, tier.direct_places())
   qualifying = knock_out(
@@ -31,8 +35,36 @@ pub fn play_tournament(
     play,
   )
 
+  spec rest = entrants[direct..]
+  prove every player in qualifying.survivors {
+    qualifying.survivors.count_of(player) >= 1 and rest.count_of(player) >= 1
+  }
+
+  prove every player in qualifying.survivors { rest.has(player) }
+  prove every played in qualifying.matches { played.stage.is_qualifying() }
+  prove every played in qualifying.matches {
+    rest.count_of(played.winner) >= 1 and rest.count_of(played.loser) >= 1
+  }
+
+  prove every played in qualifying.matches { rest.has(played.winner) and rest.has(played.loser) }
   field = make_draw(edit rng, entrants[..direct] + qualifying.survivors, seeds: tier.main_draw / 4)
   main = knock_out(field, 1, main_stage, play)
+  prove every played in main.matches { not played.stage.is_qualifying() }
+  prove every player in field {
+    entrants[..direct].count_of(player) + qualifying.survivors.count_of(player) >= 1
+  }
+
+  prove every player in field {
+    entrants[..direct].has(player) or qualifying.survivors.has(player)
+  }
+
+  prove every played in qualifying.matches { losses(qualifying.matches, played.loser) >= 1 }
+  prove every played in qualifying.matches { field.count_of(played.loser) == 0 }
+  prove every played in qualifying.matches { not field.has(played.loser) }
+  prove every first in qualifying.matches {
+    every second in main.matches { not second.has_player(first.loser) }
+  }
+
   Tournament {
     champion: main.survivors.first(),
     qualifiers: qualifying.survivors,
@@ -60,6 +92,32 @@ spec fn losses(matches: [Match], player: PlayerId) -> Int {
   matches.count(played => played.loser == player)
 }
 
+spec fn Match.has_player(self, player: PlayerId) -> Bool { @winner == player or @loser == player }
+
+pub spec fn nobody_plays_on_after_losing(matches: [Match]) -> Bool {
+  every later, played in matches {
+    played.winner != played.loser
+      and every earlier in 0..later { not played.has_player(matches[earlier].loser) }
+  }
+}
+
+// The top of the list skips qualifying, and the rest can only reach the main draw through it.
+pub spec fn Tournament.follows_list(self, tier: Tier, entrants: [PlayerId]) -> Bool {
+  cut = min(entrants.size, tier.main_draw - tier.qualifiers)
+  (top, rest) = (entrants[..cut], entrants[cut..])
+  @qualifiers.size == min(tier.qualifiers, rest.size)
+    and every player in @qualifiers { rest.has(player) }
+    and every played in @matches {
+      every player in [played.winner, played.loser] {
+        if played.stage.is_qualifying() {
+          rest.has(player)
+        } else {
+          top.has(player) or @qualifiers.has(player)
+        }
+      }
+    }
+}
+
 // The seeds keep their positions, and everyone else's is drawn by lot.
 fn make_draw(edit rng: Rng, players: [PlayerId], seeds: Int) -> List<PlayerId> {
   claim is_permutation(result, players)
@@ -81,9 +139,16 @@ fn knock_out(
   play: fn(PlayerId, PlayerId, Stage) -> Outcome,
 ) -> Knockout {
   require places >= 1
+  proved require every player: PlayerId { field.count_of(player) <= 1 }
   claim result.survivors.size == min(places, field.size)
   claim every player: PlayerId {
     result.survivors.count_of(player) + losses(result.matches, player) == field.count_of(player)
+  }
+
+  claim nobody_plays_on_after_losing(result.matches)
+  claim every played in result.matches { field.has(played.winner) and field.has(played.loser) }
+  claim every played in result.matches {
+    any round_of: Int { played.stage == stage_of(round_of) }
   }
 
   var left = copy field, matches = List<Match>()
@@ -92,6 +157,9 @@ fn knock_out(
     invariant every player: PlayerId {
       left.count_of(player) + losses(matches, player) == field.count_of(player)
     }
+
+    invariant nobody_plays_on_after_losing(matches)
+    invariant every played in matches { field.has(played.winner) and field.has(played.loser) }
 
     round_of = round_size(left.size, places)
     at = round_of - left.size

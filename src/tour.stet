@@ -128,6 +128,11 @@ fn play_events(
     }
   }
 
+  claim every event, tournament in result {
+    draws.nobody_plays_on_after_losing(tournament.matches)
+      and tournament.follows_list(events[event].tier, lists.players_in(event))
+  }
+
   var tournaments = List<Tournament>(), luck = random.new(rng.next())
   for index, event in events {
     tournament = draws.play_tournament(
