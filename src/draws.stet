@@ -78,6 +78,8 @@ pub fn Tournament.finishes(self) -> List<Finish> {
     result.count(finish => finish.player == player) == @appearances(player)
   }
 
+  claim every finish in result { @ended_at(finish.player, finish.stage) }
+
   var finishes = @matches.map(played => Finish { player: played.loser, stage: played.stage })
   if @champion is some(player) { finishes.push(Finish { player, stage: :title }) }
   finishes
@@ -86,6 +88,12 @@ pub fn Tournament.finishes(self) -> List<Finish> {
 // How many times a player's tournament ended, with the title or with a loss.
 pub spec fn Tournament.appearances(self, player: PlayerId) -> Int {
   Int(@champion == player) + losses(@matches, player)
+}
+
+// Whether a player won the title, or lost a match in this round.
+pub spec fn Tournament.ended_at(self, player: PlayerId, stage: Stage) -> Bool {
+  (stage == :title and @champion == player)
+    or any played in @matches { played.loser == player and played.stage == stage }
 }
 
 spec fn losses(matches: [Match], player: PlayerId) -> Int {

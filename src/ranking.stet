@@ -104,6 +104,10 @@ pub fn Rankings.advance(edit self, earned: [Result?], leaving: [PlayerId]) {
     if not leaving.has(player) { @records[player] == with_result((old @records)[player], new) }
   }
 
+  claim every player in 0..earned.size {
+    if leaving.has(player) { @records[player].is_empty() }
+  }
+
   for player, new in earned {
     if new is some(result) { @records[player].push(result) }
     if leaving.has(player) { @records[player].clear() }

@@ -24,7 +24,45 @@ pub data Cut { direct: Int?, qualifying: Int? }
 pub data Instructions { player: PlayerId, wishes: List<Wish>, effort: Effort }
 
 // `tournaments` has one for each of the week's events.
-pub data Played { week: Week, entries: Entries, tournaments: List<Tournament> }
+pub type Played {
+  pub readonly week: Week,
+  pub readonly entries: Entries,
+  pub readonly tournaments: List<Tournament>,
+}
+  claim are_fair(@tournaments, events_in(@week), @entries)
+
+// A player finishes once in the tournament that accepted them, and in no other that week. Each
+// draw follows its entry list, and is a knockout.
+spec fn are_fair(tournaments: [Tournament], events: [Event], lists: Entries) -> Bool {
+  tournaments.size == events.size and every event, tournament in tournaments {
+    draws.nobody_plays_on_after_losing(tournament.matches)
+      and tournament.follows_list(events[event].tier, lists.players_in(event))
+      and every player: PlayerId {
+        tournament.appearances(player) == Int(lists.event_of(player) == event)
+      }
+  }
+}
+
+// Whether a result is the one that a player earned: the event that accepted them, the round that
+// they reached there, and that round's points. A player who wasn't accepted earns none.
+pub spec fn Played.awards(self, player: PlayerId, earned: Result?) -> Bool {
+  event = @entries.event_of(player) else return earned is none
+  tournament = @tournaments.get(event) else return earned is none
+  result = earned else return false
+  tier = events_in(@week)[event].tier
+  result.week == @week
+    and result.event == event
+    and tournament.ended_at(player, result.stage)
+    and result.points == tier.points(result.stage, tournament.qualifiers.has(player))
+}
+
+// Whether a player's record is the one from `before`, with only what they earned added to it.
+pub spec fn Played.extends(self, player: PlayerId, before: [Result], record: [Result]) -> Bool {
+  if record == before { return @awards(player, none) }
+  record.size == before.size + 1
+    and before.is_prefix_of(record)
+    and @awards(player, record[before.size])
+}
 
 pub type Tour {
   rng: Rng,
@@ -73,6 +111,17 @@ pub fn Tour.withdraw(edit self, player: PlayerId, week: Week) {
 
 // Closes the entries that are due, plays this week's tournaments and publishes the next rankings.
 pub fn Tour.play_week(edit self, managed: Instructions?) {
+  claim @week() == (old self).week() + 1
+  claim @last_week is some(played) and played.week == (old self).week()
+
+  // Each record gains just the result that was earned, unless it's a rival's who has retired.
+  claim @rankings.records.size == (old @rankings).records.size
+  claim @last_week is some(played) and every player, record in @rankings.records {
+    before = (old @rankings).records[player]
+    may_retire = number_of(played.week) == 52 and player != managed?.player
+    (may_retire and record.is_empty()) or played.extends(player, before, record)
+  }
+
   @close_entries(managed)
   week = @week()
   lists = @closed.remove(0)
@@ -119,19 +168,7 @@ fn play_events(
   events: [Event],
   lists: Entries,
 ) -> List<Tournament> {
-  claim result.size == events.size
-
-  // A player finishes once in the tournament that accepted them, and in no other that week.
-  claim every event, tournament in result {
-    every player: PlayerId {
-      tournament.appearances(player) == Int(lists.event_of(player) == event)
-    }
-  }
-
-  claim every event, tournament in result {
-    draws.nobody_plays_on_after_losing(tournament.matches)
-      and tournament.follows_list(events[event].tier, lists.players_in(event))
-  }
+  claim are_fair(result, events, lists)
 
   var tournaments = List<Tournament>(), luck = random.new(rng.next())
   for index, event in events {
@@ -160,10 +197,32 @@ fn sets_to_win(tier: Tier, stage: Stage) -> Int {
 
 // Returns what each player earned, or none for those who didn't play.
 fn Played.results(self, players: Size) -> List<Result?> {
+  claim result.size == players
+  claim every player, earned in result { @awards(player, earned) }
+
   var earned = List<Result?>.filled(players, none)
   for event, tournament in @tournaments {
+    invariant earned.size == players
+    invariant every player, each in earned {
+      if @entries.event_of(player) is some(own) and own < event {
+        @awards(player, each)
+      } else {
+        each is none
+      }
+    }
+
     tier = events_in(@week)[event].tier
-    for finish in tournament.finishes() {
+    finishes = tournament.finishes()
+    for done, finish in finishes {
+      invariant earned.size == players
+      invariant every player, each in earned {
+        is_done = (@entries.event_of(player) is some(own) and own < event)
+          or finishes[..done].count(other => other.player == player) > 0
+        if is_done { @awards(player, each) } else { each is none }
+      }
+
+      prove finishes.count(other => other.player == finish.player) >= 1
+      prove @entries.event_of(finish.player) == event
       points = tier.points(finish.stage, has_qualified: tournament.qualifiers.has(finish.player))
       earned[finish.player] = Result { week: @week, event, stage: finish.stage, points }
     }
@@ -197,6 +256,8 @@ fn Tour.recover(edit self, played: Played, managed: Instructions?) {
 // Everyone gets a year older, and newcomers replace the rivals who retire, whose ids are returned.
 // The season's first weeks have no events, so no entry list holds those ids.
 fn Tour.end_season(edit self, managed: PlayerId?) -> List<PlayerId> {
+  claim every id in result { id != managed }
+
   var retired = List<PlayerId>()
   for id in 0..@players.size {
     @players[id].age += 1
