@@ -25,6 +25,13 @@ spec fn first_with_room(wishes: [Wish], tiers: [Tier], placed_above: [Size?]) ->
   wishes.first_where(wish => has_room(wish, tiers, placed_above))?.event
 }
 
+// Whether a player has the first of their wishes that those ranked above them left room in.
+pub spec fn Entries.grants(self, player: PlayerId, wishes: [Wish], tiers: [Tier]) -> Bool {
+  every at, each in @players {
+    if each == player { @placed[at] == first_with_room(wishes, tiers, @placed[..at]) }
+  }
+}
+
 // Closes a week's entries. `wishes` has a list for each player, in their order of preference, which
 // is empty if they aren't playing. `tiers` has each event's tier.
 pub fn close(rankings: [Standing], wishes: [List<Wish>], tiers: [Tier]) -> Entries {
@@ -113,6 +120,10 @@ pub fn Entries.event_of(self, player: PlayerId) -> Size? { @placed[try @players.
 // Takes a player off their list, so that everyone below them on it moves up a place.
 pub fn Entries.withdraw(edit self, player: PlayerId) {
   claim @players == old @players
+  claim every each: PlayerId {
+    @event_of(each) == if each == player { none } else { (old self).event_of(each) }
+  }
+
   claim every at, each in @players {
     @placed[at] == if each == player { none } else { (old @placed)[at] }
   }

@@ -5,7 +5,7 @@ import ./calendar { Event, Week, events_in, number_of, weeks_in_year }
 import ./draws { Tournament }
 import ./entries { Entries, Wish }
 import ./players { Player, debut_age, new_player, retirement_age }
-import ./ranking { PlayerId, Rankings, Result }
+import ./ranking { PlayerId, Rankings, Result, Standing }
 import ./rivals
 import ./tennis
 import ./tiers { Stage, Tier }
@@ -76,6 +76,7 @@ pub type Tour {
   cuts: List<List<Cut>>,
   pub readonly last_week: Played? = none,
 }
+  claim @closed.size == deadline_weeks
 
 // Returns a tour on which nobody has played yet.
 pub fn Tour.new(seed: i128, size: Size) -> Tour {
@@ -99,13 +100,26 @@ pub fn Tour.new(seed: i128, size: Size) -> Tour {
 pub fn Tour.week(self) -> Week { @rankings.monday }
 
 // Returns none until the week's deadline has passed.
-pub fn Tour.entries_for(self, week: Week) -> read Entries? { @closed.get(week - @week()) }
+pub fn Tour.entries_for(self, week: Week) -> read Entries? {
+  claim (result is not none) == (@week() <= week < @week() + 2)
+
+  @closed.get(week - @week())
+}
 
 pub fn Tour.latest_cut(self, week: Week, event: Size) -> Cut? {
   @cuts[number_of(week) - 1].get(event)
 }
 
 pub fn Tour.withdraw(edit self, player: PlayerId, week: Week) {
+  // This takes one player off one list, and changes nothing else.
+  claim identical(self, Tour { ..old self, closed: @closed })
+  claim every at, lists in @closed {
+    lists.players == (old @closed)[at].players and every each: PlayerId {
+      is_out = each == player and @week() + at == week
+      lists.event_of(each) == if is_out { none } else { (old @closed)[at].event_of(each) }
+    }
+  }
+
   @closed[week - @week()].withdraw(player)
 }
 
@@ -122,8 +136,21 @@ pub fn Tour.play_week(edit self, managed: Instructions?) {
     (may_retire and record.is_empty()) or played.extends(player, before, record)
   }
 
-  @close_entries(managed)
+  // The lists for two weeks ahead are drawn up on the rankings from before this week's results.
+  claim @has_closed_on((old @rankings).lines, managed)
+
+  // A list keeps that order until it's played, and only an injury takes a player off it here.
+  claim @closed[0].players == (old @closed)[1].players
+  claim every id, player in @players {
+    @closed[0].event_of(id)
+      == if player.body.is_injured() { none } else { (old @closed)[1].event_of(id) }
+  }
+
+  claim @last_week is some(played) and played.entries == (old @closed)[0]
+
+  newest = @close_entries(managed)
   week = @week()
+  @closed.push(newest)
   lists = @closed.remove(0)
   tournaments = play_events(edit @rng, edit @players, events_in(week), lists)
   played = Played { week, entries: lists, tournaments }
@@ -132,16 +159,52 @@ pub fn Tour.play_week(edit self, managed: Instructions?) {
   leaving = if number_of(week) == weeks_in_year { @end_season(managed?.player) } else { [] }
   @rankings.advance(played.results(@players.size), leaving)
   @last_week = played
-  for id, player in @players {
-    if player.body.is_injured() { @closed[0].withdraw(id) }
+  withdraw_injured(edit @closed[0], @players)
+}
+
+fn withdraw_injured(edit lists: Entries, people: [Player]) {
+  claim lists.players == old lists.players
+  claim every id, player in people {
+    lists.event_of(id) == if player.body.is_injured() { none } else { (old lists).event_of(id) }
+  }
+
+  for id, player in people {
+    invariant every each: PlayerId {
+      is_out = each < id and people[each].body.is_injured()
+      lists.event_of(each) == if is_out { none } else { (old lists).event_of(each) }
+    }
+
+    if player.body.is_injured() { lists.withdraw(id) }
   }
 }
 
-fn Tour.close_entries(edit self, managed: Instructions?) {
+// Whether the newest lists are in the order of these rankings, and follow the user's wishes.
+pub spec fn Tour.has_closed_on(self, rankings: [Standing], managed: Instructions?) -> Bool {
+  lists = @closed[1]
+  lists.players == rankings.map(line => line.player)
+    and if managed is some(told) {
+      lists.grants(told.player, told.wishes, events_in(@week() + 1).map(event => event.tier))
+    }
+}
+
+fn Tour.close_entries(edit self, managed: Instructions?) -> Entries {
+  claim result.players == @rankings.lines.map(line => line.player)
+  claim if managed is some(told) {
+    result.grants(told.player, told.wishes, events_in(@week() + 2).map(event => event.tier))
+  }
+
   week = @week() + deadline_weeks
   events = events_in(week)
   var wishes = List.filled(@players.size, List<Wish>())
   for at, line in @rankings.lines {
+    invariant if managed is some(told) {
+      every done in 0..at {
+        if @rankings.lines[done].player == told.player {
+          told.player < wishes.size and wishes[told.player] == told.wishes
+        }
+      }
+    }
+
     wishes[line.player] = if managed is some(told) and told.player == line.player {
       told.wishes
     } else {
@@ -151,7 +214,7 @@ fn Tour.close_entries(edit self, managed: Instructions?) {
 
   lists = entries.close(@rankings.lines, wishes, events.map(event => event.tier))
   @cuts[number_of(week) - 1] = List.filled_by(events.size, at => cut_of(lists, at, events[at].tier))
-  @closed.push(lists)
+  lists
 }
 
 pub fn cut_of(lists: Entries, event: Size, tier: Tier) -> Cut {
