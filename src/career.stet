@@ -96,6 +96,12 @@ pub fn Career.accepted_in(self, week: Week) -> Size? { (try @tour.entries_for(we
 // Returns how many withdrawals would put the player in the main draw of the event that accepted
 // them, or 0 if they're in it.
 pub fn Career.places_off_main_draw(self, week: Week, event: Size) -> Int {
+  // It's how many too many got in, counting down the rankings as far as the player.
+  claim @tour.entries_for(week) is some(lists)
+    and lists.players.find(@id) is some(above)
+    and result
+      == max(lists.taken_by_top(above, event) + 1 - events_in(week)[event].tier.direct_places(), 0)
+
   lists = @tour.entries_for(week) else panic("an accepted player is on a closed list")
   position = lists.players_in(event).find(@id) else panic("the player is on this list")
   max(position + 1 - events_in(week)[event].tier.direct_places(), 0)

@@ -70,6 +70,11 @@ fn is_open(wish: Wish, tiers: [Tier], taken: [Int]) -> Bool {
   taken[wish.event] < if wish.direct_only { tier.direct_places() } else { tier.places() }
 }
 
+// How many of an event's places went to the players ranked from first down to `rank`.
+pub spec fn Entries.taken_by_top(self, rank: Int, event: Size) -> Int {
+  @placed[..rank.clamp(0, @placed.size)].count(each => each == event)
+}
+
 // Returns an event's entrants, the best ranked first. The first of them are in the main draw, and
 // the rest have to qualify.
 pub fn Entries.list(self, event: Size) -> List<Entrant> {
@@ -80,6 +85,7 @@ pub fn Entries.list(self, event: Size) -> List<Entrant> {
   }
 
   claim result.size == @placed.count(each => each == event)
+  claim every at, entrant in result { @taken_by_top(entrant.rank, event) == at + 1 }
   claim result.strictly_sorted((a, b) => a.rank < b.rank)
   claim every player: PlayerId {
     result.count(entrant => entrant.player == player) == Int(@event_of(player) == event)
@@ -88,6 +94,8 @@ pub fn Entries.list(self, event: Size) -> List<Entrant> {
   var entrants = List<Entrant>()
   for at, place in @placed {
     invariant every entrant in entrants { entrant.rank <= at }
+    invariant entrants.size == @taken_by_top(at, event)
+    invariant every above, entrant in entrants { @taken_by_top(entrant.rank, event) == above + 1 }
     invariant every player: PlayerId {
       entrants.count(entrant => entrant.player == player)
         == Int(@players.find(player) is some(found) and found < at and @placed[found] == event)
@@ -104,6 +112,11 @@ pub fn Entries.list(self, event: Size) -> List<Entrant> {
 // Returns just the players on an event's list.
 pub fn Entries.players_in(self, event: Size) -> List<PlayerId> {
   claim every player: PlayerId { result.count_of(player) == Int(@event_of(player) == event) }
+
+  // They're in the order of the rankings.
+  claim every at, player in result {
+    @players.find(player) is some(above) and @taken_by_top(above, event) == at
+  }
 
   @list(event).map(entrant => entrant.player)
 }

@@ -76,7 +76,7 @@ pub type Tour {
   cuts: List<List<Cut>>,
   pub readonly last_week: Played? = none,
 }
-  claim @closed.size == deadline_weeks
+  claim @closed.size == deadline_weeks and @cuts.size == weeks_in_year
 
 // Returns a tour on which nobody has played yet.
 pub fn Tour.new(seed: i128, size: Size) -> Tour {
@@ -139,6 +139,8 @@ pub fn Tour.play_week(edit self, managed: Instructions?) {
   // The lists for two weeks ahead are drawn up on the rankings from before this week's results.
   claim @has_closed_on((old @rankings).lines, managed)
 
+  claim @has_published_cuts((old self).week() + 2, @closed[1], old @cuts)
+
   // A list keeps that order until it's played, and only an injury takes a player off it here.
   claim @closed[0].players == (old @closed)[1].players
   claim every id, player in @players {
@@ -188,6 +190,7 @@ pub spec fn Tour.has_closed_on(self, rankings: [Standing], managed: Instructions
 }
 
 fn Tour.close_entries(edit self, managed: Instructions?) -> Entries {
+  claim @has_published_cuts(@week() + 2, result, old @cuts)
   claim result.players == @rankings.lines.map(line => line.player)
   claim if managed is some(told) {
     result.grants(told.player, told.wishes, events_in(@week() + 2).map(event => event.tier))
@@ -217,7 +220,29 @@ fn Tour.close_entries(edit self, managed: Instructions?) -> Entries {
   lists
 }
 
+// Whether `cut` is the ranking of the player who took the last of an event's first `places`.
+spec fn is_last_in(cut: Int?, places: Int, lists: Entries, event: Size) -> Bool {
+  rank = cut else return lists.taken_by_top(lists.players.size, event) < places
+  lists.taken_by_top(rank, event) == places and lists.taken_by_top(rank - 1, event) < places
+}
+
+spec fn Cut.describes(self, lists: Entries, event: Size, tier: Tier) -> Bool {
+  direct = tier.main_draw - tier.qualifiers
+  is_last_in(@direct, direct, lists, event)
+    and is_last_in(@qualifying, direct + tier.qualifying_draw, lists, event)
+}
+
+// Whether a week's cuts describe its lists, and every other week's are as they were `before`.
+spec fn Tour.has_published_cuts(self, week: Week, lists: Entries, before: [List<Cut>]) -> Bool {
+  slot = number_of(week) - 1
+  @cuts == before.with_item_at(slot, @cuts[slot])
+    and @cuts[slot].size == events_in(week).size
+    and every event, cut in @cuts[slot] { cut.describes(lists, event, events_in(week)[event].tier) }
+}
+
 pub fn cut_of(lists: Entries, event: Size, tier: Tier) -> Cut {
+  claim result.describes(lists, event, tier)
+
   list = lists.list(event)
   Cut {
     direct: list.get(tier.direct_places() - 1)?.rank,
