@@ -60,6 +60,8 @@ pub type Career {
   pub readonly best_rank: Int = starting_rank,
   pub readonly season_ends: List<SeasonEnd> = [],
 }
+  // The next bulletin's statement starts where the last one's ended, so none goes unreported.
+  claim @account.opening == (@report?.statement.closing else starting_cash)
 
 pub fn Career.new(seed: u64) -> Career {
   var world = Tour.new(seed, tour_size)
@@ -81,14 +83,24 @@ pub fn Career.new(seed: u64) -> Career {
 pub fn Career.week(self) -> Week { @tour.week() }
 pub fn Career.player(self) -> read Player { @tour.players[@id] }
 pub fn Career.rank(self) -> Int { @tour.rankings.rank_of(@id) }
-pub fn Career.points(self) -> Int { @tour.rankings.points_of(@id) }
 pub fn Career.results(self) -> [Result] { @tour.rankings.records[@id] }
+
+pub fn Career.points(self) -> Int {
+  claim result == ranking.standing(@id, @results(), @week()).points
+
+  @tour.rankings.points_of(@id)
+}
 
 pub fn Career.week_numbered(self, number: WeekNumber) -> Week {
   next_week_numbered(number, @week())
 }
 
-pub fn Career.is_open(self, week: Week) -> Bool { week >= @week() + deadline_weeks }
+pub fn Career.is_open(self, week: Week) -> Bool {
+  // While a week can still be entered, it has no entry list that a screen could show.
+  claim if result { @tour.entries_for(week) is none }
+
+  week >= @week() + deadline_weeks
+}
 
 // Returns the event whose entry list the player is on.
 pub fn Career.accepted_in(self, week: Week) -> Size? { (try @tour.entries_for(week)).event_of(@id) }
@@ -115,6 +127,13 @@ pub fn Career.obey(edit self, order: Order) fails Refusal {
   // An order that's refused changes nothing.
   claim if fails { identical(self, old self) }
 
+  claim if succeeds and order == :play_week { @follows_week(old self) }
+
+  // No other order issues a statement, or changes the rankings or anyone else's entry.
+  claim if order != :play_week {
+    @report == old @report and @tour.at_most_withdrew(@id, old @tour)
+  }
+
   if @ending() is not none { fail Refusal.career_over }
   match order {
     :enter(choices) => @enter(choices)
@@ -126,6 +145,29 @@ pub fn Career.obey(edit self, order: Order) fails Refusal {
   }
 
   @journal.push(order)
+}
+
+// Whether this career is one week on from `before`.
+spec fn Career.follows_week(self, before: Career) -> Bool {
+  played = @tour.last_week else return false
+  statement = @report?.statement else return false
+  closing = before.week() + 2
+  lists = @tour.entries_for(closing) else return false
+
+  // The user's entry is decided by their own wishes, and the rankings of the deadline's Monday.
+  is_entry_fair = lists.players == before.tour.rankings.lines.map(line => line.player)
+    and lists.grants(@id, before.wishes_for(closing), events_in(closing).map(event => event.tier))
+
+  // The statement explains every dollar since the last one.
+  is_cash_explained = statement.opening == before.account.opening
+    and statement.opening + statement.lines.sum(line => line.amount) == statement.closing
+    and statement.closing == @account.balance
+
+  @id == before.id
+    and @week() == before.week() + 1
+    and is_entry_fair
+    and is_cash_explained
+    and played.extends(@id, before.results(), @results())
 }
 
 // Replaces the plans for each week that the choices name.
@@ -240,6 +282,8 @@ fn Itinerary.effort(self) -> Effort {
 }
 
 fn Career.play_week(edit self) {
+  claim @follows_week(old self)
+
   week = @week()
   rank_before = @rank()
   points_before = @points()
@@ -266,6 +310,7 @@ fn Career.play_week(edit self) {
   }
 
   for line in itinerary.lines { @account.post(line) }
+  forced_out_of = if @accepted_in(week + 1) is none { next_event } else { none }
   @report = Report {
     week,
     engagement: itinerary.engagement,
@@ -274,7 +319,7 @@ fn Career.play_week(edit self) {
     points_before,
     best_rank_before: @best_rank,
     condition_before,
-    forced_out_of: if @accepted_in(week + 1) is none { next_event } else { none },
+    forced_out_of,
   }
 
   @best_rank = min(@best_rank, @rank())

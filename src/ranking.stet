@@ -36,6 +36,8 @@ pub data Standing { player: PlayerId, points: Int, best_result: u16, events_play
 pub fn standing(player: PlayerId, results: [Result], monday: Week) -> Standing {
   claim result.player == player
   claim result.points == best_first(results, monday).first_items(18).sum(each => Int(each.points))
+  claim result.events_played == results.count(each => is_from_past_year(each, monday))
+  claim result.best_result == (best_first(results, monday).first()?.points else 0)
 
   eligible = best_first(results, monday)
   Standing {
@@ -47,6 +49,11 @@ pub fn standing(player: PlayerId, results: [Result], monday: Week) -> Standing {
 }
 
 pub fn is_ahead(a: Standing, b: Standing) -> Bool {
+  // More points come first, then the best single result, then fewer events, then the lower id.
+  claim result
+    == ((b.points, b.best_result, a.events_played, a.player)
+      < (a.points, a.best_result, b.events_played, b.player))
+
   if a.points != b.points { return a.points > b.points }
   if a.best_result != b.best_result { return a.best_result > b.best_result }
   if a.events_played != b.events_played { return a.events_played < b.events_played }
@@ -122,7 +129,13 @@ spec fn with_result(results: [Result], new: Result?) -> [Result] {
 }
 
 pub fn Rankings.rank_of(self, player: PlayerId) -> Int {
+  claim 1 <= result <= @lines.size and @lines[result - 1].player == player
+
   1 + (@lines.find_where(line => line.player == player) else panic("every player is ranked"))
 }
 
-pub fn Rankings.points_of(self, player: PlayerId) -> Int { @lines[@rank_of(player) - 1].points }
+pub fn Rankings.points_of(self, player: PlayerId) -> Int {
+  claim result == standing(player, @records[player], @monday).points
+
+  @lines[@rank_of(player) - 1].points
+}

@@ -123,6 +123,17 @@ pub fn Tour.withdraw(edit self, player: PlayerId, week: Week) {
   @closed[week - @week()].withdraw(player)
 }
 
+// Whether the rankings, cuts and lists are as they were `before`, unless this player has left one.
+pub spec fn Tour.at_most_withdrew(self, player: PlayerId, before: Tour) -> Bool {
+  @rankings == before.rankings and @cuts == before.cuts and every at, lists in @closed {
+    earlier = before.closed[at]
+    lists.players == earlier.players and every each: PlayerId {
+      lists.event_of(each) == earlier.event_of(each)
+        or (each == player and lists.event_of(each) is none)
+    }
+  }
+}
+
 // Closes the entries that are due, plays this week's tournaments and publishes the next rankings.
 pub fn Tour.play_week(edit self, managed: Instructions?) {
   claim @week() == (old self).week() + 1
