@@ -96,6 +96,7 @@ pub type Rankings {
   // The published rankings are never stale.
   claim @lines == rank(@records, @monday)
   claim @lines.all_distinct(line => line.player)
+  claim @monday >= 0
 
 pub fn Rankings.new(players: Size) -> Rankings {
   records = List.filled(players, List<Result>())

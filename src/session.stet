@@ -12,12 +12,14 @@ import ./office
 import ./orders { Order, Refusal }
 import ./planner
 import ./rulebook
-import ./tour { deadline_weeks }
+import ./tour { Tour, deadline_weeks }
 import ./words { section }
 
 pub data Reply { text: Text, is_last: Bool = false }
 
 pub fn welcome(career: Career, is_saved: Bool) -> Text {
+  claim Tour.play_week never called
+
   if career.ending() is some(ending) { return history.farewell(career, ending) }
 
   saving = if is_saved {
@@ -48,6 +50,9 @@ fn introduction(career: Career) -> Text {
 }
 
 pub fn respond(edit career: Career, line: Str) -> Reply {
+  // No reply can learn who will enter by playing ahead on a copy of the tour.
+  claim Tour.play_week.calls.size == career.week() - (old career).week()
+
   parsed = commands.parse(line) catch mistake { return Reply { text: mistake_text(mistake) } }
   match parsed else return Reply { text: "" } {
     :order(order) => Reply { text: carry_out(edit career, order) }
