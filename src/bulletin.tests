@@ -1,5 +1,7 @@
-import ./helpers { choice, new_career, play_weeks }
+import ./helpers { choice, for_each_week, new_career, play_weeks, section_text }
 import ./money { Line }
+import ./entries { Wish }
+import ./orders { Choice }
 
 test "a statement lists each line with its sign" {
   lines: List<Line> = [Line { item: :prize, amount: 1100 }, Line { item: :hotel, amount: -400 }]
@@ -20,4 +22,135 @@ test "the bulletin says which cut was missed, and where the player got in" {
   expect bulletin(career)
     .contains("{career.player().surname().pad_end(10)}Kyoto (Challenger 75, hard)\n          R32: ")
   expect has_missed_cut(career) and entry_news(career).last() == "Week 13 is now free."
+}
+
+test "the ranking line gives the move, any new best, and the points that have just expired" {
+  var best = 200, all = ""
+  for_each_week((before, after) => {
+    (was, now) = (before.rank(), after.rank())
+    move = if now < was {
+      "up {was - now}"
+    } else if now > was {
+      "down {now - was}"
+    } else {
+      "no change"
+    }
+
+    gain = after.points() - before.points()
+    change = if gain > 0 { " (+{gain})" } else if gain < 0 { " (-{-gain})" } else { "" }
+    var expected = "{ordinal(now)}, {move}, with {after.points()} points{change}."
+    if now < best { expected.add(" A new best!") }
+    best = min(best, now)
+    if before.result_in(before.week() - 52) is some(last_year) and last_year.points > 0 {
+      town = events_in(before.week())[last_year.event].town
+      expected.add(" Expired: {last_year.points} from last year's {town}.")
+    }
+
+    expect section_text(bulletin(after), "Ranking") == expected
+    all.add(expected)
+  })
+
+  expect [", up ", ", down ", "no change", "new best", "Expired"].all(news => all.contains(news))
+}
+
+// Names a player, with the ranking that they had on the Monday of `deadline`.
+fn named_at(deadline: Career, id: PlayerId) -> Text {
+  player = deadline.tour.players[id]
+  "{player.name} ({player.home.code}, {deadline.tour.rankings.rank_of(id)})"
+}
+
+test "each match is told from the player's side, and each opponent has their deadline ranking" {
+  var mondays = List<Career>(), all = ""
+  for_each_week((before, after) => {
+    mondays.push(before)
+    told = section_text(bulletin(after), "Finch")
+    all.add(told)
+    result = after.result_in(before.week()) else {
+      expect told == "A week to rest at home."
+      return
+    }
+
+    var expected = event_name(before.week(), result.event)
+    for each in after.tour.last_week?.tournaments[result.event].matches else [] {
+      has_won = each.winner == after.id
+      if not has_won and each.loser != after.id { continue }
+      opponent = named_at(mondays[mondays.size - 3], if has_won { each.loser } else { each.winner })
+      expected.add(" {each.stage.short}: {if has_won { "beat" } else { "lost to" }} {opponent}")
+      for (winners, losers) in each.score.sets {
+        expected.add(if has_won { " {winners}-{losers}" } else { " {losers}-{winners}" })
+      }
+    }
+
+    expect told
+      == expected + match (result.stage, result.points) {
+        (:title, n) => " *** CHAMPION! *** That's {n} points, to be defended a year from now."
+        (_, 0) => " No points."
+        (_, 1) => " That's 1 point."
+        (_, n) => " That's {n} points."
+      }
+  })
+
+  expect ["beat", "lost to", "CHAMPION", "No points", "1 point."].all(news => all.contains(news))
+}
+
+test "the titles are those of the main tour, each with the winner of its final" {
+  var mondays = List<Career>()
+  for_each_week((before, after) => {
+    mondays.push(before)
+    var expected = List<Text>()
+    for index, event in events_in(before.week()) {
+      if event.tier is :challenger_125 | :challenger_75 | :futures { continue }
+      final = after.tour.last_week?.tournaments[index].matches.last() else panic("it was played")
+      champion = named_at(mondays[mondays.size - 3], final.winner)
+      expected.push("{event.town} ({event.tier.title}): {champion}")
+    }
+
+    expect section_text(bulletin(after), "Titles") == expected.join(" ")
+  })
+}
+
+test "the body's news has each ache, injury, recovery and forced withdrawal" {
+  var all = ""
+  for_each_week((before, after) => {
+    (body, news) = (after.player().body, section_text(bulletin(after), "Body"))
+    expect news.starts_with(words.body_text(body))
+    expect news.contains("Fully recovered.")
+      == (before.player().body.condition != :fit and body.condition == :fit)
+    if body.is_injured() and before.accepted_in(after.week()) is some(event) {
+      expect news.ends_with("Withdrawn from {events_in(after.week())[event].town}, with no fine.")
+    } else {
+      expect not news.contains("Withdrawn")
+    }
+
+    all.add(news)
+  })
+
+  expect ["aches, and", "Out for", "recovered", "Withdrawn"].all(news => all.contains(news))
+}
+
+test "the overdraft warning comes below $0, until the bank's limit is passed" {
+  warned = [0, -1, -4000, -4001].map(closing => {
+    cash_news(Statement { opening: closing, lines: [], closing }).get(1) else ""
+  })
+
+  warning = "OVERDRAWN. The career is over if a week ends below -$4,000."
+  expect warned == ["", warning, warning, ""]
+}
+
+test "a missed cut is the ranking of the last player into the draw that was asked for" {
+  var career = new_career
+  career.obey(:enter([
+    choice(3, 0),
+    Choice { week: 3, wish: Wish { event: 1, direct_only: true } },
+    choice(3, 4),
+    choice(3, 5),
+  ]))
+
+  play_weeks(edit career, 1)
+  lists = career.tour.entries_for(career.week() + 1) else panic("week 3's entries have closed")
+  expect entry_news(career) == [
+    "Missed the cut at Brisbane, whose list closed at {ordinal(lists.list(0)[43].rank)}.",
+    "Missed the cut at Pune, whose main draw closed at {ordinal(lists.list(1)[27].rank)}.",
+    "Accepted for week 3: Canberra (Challenger 75, hard), main draw.",
+  ]
 }

@@ -1,4 +1,5 @@
 // What the tests of a career share.
+import ./calendar { events_in }
 import ./career { Career }
 import ./entries { Wish }
 import ./orders { Choice, Order }
@@ -10,4 +11,43 @@ pub fn choice(week: Int, event: Size) -> Choice { Choice { week, wish: Wish { ev
 
 pub fn play_weeks(edit career: Career, weeks: Int) {
   for _ in 0..weeks { career.obey(:play_week) }
+}
+
+// Enters every major, and Monastir in each other week. With no rest, that season has titles, aches,
+// injuries and recoveries, and the ranking moves both ways.
+pub fn overworked_career() -> Career {
+  var career = new_career
+  for number in 3..=49 {
+    events = events_in(number - 1)
+    monastir = choice(number, events.size - 2)
+    career.obey(
+      :enter(if events[0].tier == :major { [choice(number, 0), monastir] } else { [monastir] })
+    )
+  }
+
+  career
+}
+
+// Plays that season, and passes on the career from before and after each week.
+pub fn for_each_week(check: fn(Career, Career)) {
+  var career = overworked_career()
+  for _ in 0..52 {
+    before = copy career
+    career.obey(:play_week)
+    check(before, career)
+  }
+}
+
+// Undoes a screen's wrapping and padding.
+pub fn flat(text: Str) -> Text { text.words().list().join(" ") }
+
+// Returns what's printed beside a label, or "" if there's no such section.
+pub fn section_text(page: Str, label: Str) -> Text {
+  var text = "", is_inside = false
+  for line in page.lines() {
+    if not line.starts_with(" ") { is_inside = line.starts_with(label.pad_end(10)) }
+    if is_inside { text.add(" {line[10..]}") }
+  }
+
+  flat(text)
 }

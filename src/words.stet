@@ -129,3 +129,18 @@ test "a section wraps under its label" {
     == "Body      {"a".repeat(68)} b\n          c\n          d\n"
   expect section("Body", []) == ""
 }
+
+test fatigue_word {
+  19 => "Fresh"
+  20 => "A little tired"
+  59 => "Tired"
+  60 => "Worn out"
+  80 => "Exhausted"
+}
+
+test "an ache names its risk, and an injury its length" {
+  expect body_text(Body { fatigue: 40, condition: :aching(:knee, 2) })
+    == "Tired (fatigue 40 of 100). The knee aches, and playing on it risks an injury."
+  expect body_text(Body { condition: :injured(:back, 3) })
+    == "Fresh (fatigue 0 of 100). Out for 3 weeks with an injured back."
+}
