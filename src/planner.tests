@@ -1,4 +1,4 @@
-import ./helpers { choice, new_career, play_weeks }
+import ./helpers { choice, flat, for_each_week, new_career, play_weeks }
 
 test prospect {
   Cut { direct: 200, qualifying: 250 }, 200   => :direct
@@ -31,4 +31,91 @@ test "the plan's cash is what a player ends with, apart from what winning adds" 
     + events_in(4)[0].tier.prize(melbourne.stage)
     - 5500
   expect page.lines()[8].ends_with(" {dollars(career.account.balance - winnings)}")
+}
+
+// Returns the two numbers under Cut, for each of a week's events.
+fn printed_cuts(career: Career, week: Week) -> List<Text> {
+  calendar_page(career, [number_of(week)])
+    .lines()
+    .filter(row => row.starts_with("{number_of(week)}"))
+    .map(row => {
+      (left, right) = row.cut_text(" / ")
+      "{left.words().last() else ""} / {(right else "").words().first() else ""}"
+    })
+}
+
+// Reads the same two numbers from the week's entry lists.
+fn listed_cuts(career: Career, week: Week) -> List<Text> {
+  lists = career.tour.entries_for(week) else panic("this week's entries have closed")
+  List.filled_by(events_in(week).size, event => {
+    (direct, all) = match events_in(week)[event].tier {
+      :major => (112, 240)
+      :masters => (56, 88)
+      else => (28, 44)
+    }
+
+    ranks = lists.list(event).map(entrant => "{entrant.rank}")
+    "{ranks.get(direct - 1) else "any"} / {ranks.get(all - 1) else "any"}"
+  })
+}
+
+test "the calendar shows last year's cuts until a week's entries close, and then its own" {
+  var known = List.filled_by(52, week => printed_cuts(new_career, week)), changes = 0
+  for_each_week((before, career) => {
+    closed = before.week() + 2
+    expect before.is_open(closed) and not career.is_open(closed)
+    if known[closed % 52] != listed_cuts(career, closed) { changes += 1 }
+    known[closed % 52] = listed_cuts(career, closed)
+    for ahead in [0, 1, 2, 3, 26, 51] {
+      week = career.week() + ahead
+      expect printed_cuts(career, week) == known[week % 52]
+    }
+  })
+
+  expect changes == 47
+}
+
+test "a calendar's row has the fare from where the plans leave the player, and what's defended" {
+  var career = new_career
+  career.obey(:enter([choice(6, 0)]))
+  rows = calendar_page(career, [7]).lines().map(row => flat(row))
+  expect rows[1] == "In week 7, defending 13 from Cordoba:"
+  expect rows[3].starts_with("7a Marseille, FRA Tour 250 hard") and rows[3].ends_with(" out $104")
+
+  play_weeks(edit career, 7)
+  expect calendar_page(career, [4]).starts_with("\nIn week 4 of next season:")
+}
+
+test "the plan runs to the last planned week, with each week's stake and worst case" {
+  var career = new_career
+  career.obey(:enter([choice(3, 4), choice(4, 3), choice(5, 0)]))
+  career.obey(:schedule([9], :league))
+  career.obey(:schedule([10], :train(:clay, :home)))
+  play_weeks(edit career, 1)
+  expect plan_page(career).lines()[1..10].map(row => flat(row)) == [
+    "2 rest at home (no plans) -$350 $2,300",
+    "3 Canberra, main draw 13 -$1,138 $1,162",
+    "4 entering Bendigo (4d) -$154 $1,008",
+    "5 entering Melbourne (5a) $4,646 $5,654",
+    "6 rest at home (no plans) -$1,438 $4,216",
+    "7 rest at home (no plans) 13 -$350 $3,866",
+    "8 rest at home (no plans) -$350 $3,516",
+    "9 play club league for a fee 25 $568 $4,084",
+    "10 train on clay at home -$350 $3,734",
+  ]
+}
+
+test "the plan calls a place qualifying or main draw, as the draw then does" {
+  var draws = Set<Text>()
+  for_each_week((before, after) => {
+    result = after.result_in(before.week()) else return
+    tournament = after.tour.last_week?.tournaments[result.event] else panic("it was played")
+    had_to_qualify = result.stage.is_qualifying() or tournament.qualifiers.has(after.id)
+    draw = if had_to_qualify { "qualifying" } else { "main draw" }
+    expect short_plan(before, before.week()).ends_with(", {draw}")
+    expect words.plan_text(before, before.week()).contains("), {draw}")
+    draws.add(draw)
+  })
+
+  expect draws.size == 2
 }
