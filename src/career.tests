@@ -1,3 +1,7 @@
+import ./body { Body }
+import ./calendar { Surface }
+import ./defense
+import ./words
 import ./helpers { choice, new_career, play_weeks }
 import ./tiers { Tier }
 
@@ -127,4 +131,137 @@ test "the main tour's lists are full, so a ranking of 200 doesn't walk into a Ma
       if event.tier == :masters { expect cut.qualifying is some(last) and last < 200 }
     }
   }
+}
+
+// Makes the player unbeatable and keeps them fresh, and plays the biggest event that will have
+// them in each of weeks 3 to 49.
+fn dominate(edit career: Career, weeks: Int) {
+  career.tour.players[career.id].talent = 9000
+  for _ in 0..weeks {
+    closing = career.week() + 2
+    career.obey(
+      :enter(List.filled_by(events_in(closing).size, at => choice(number_of(closing), at)))
+    )
+    career.tour.players[career.id].body = Body {}
+    career.obey(:play_week)
+  }
+}
+
+test "the league pays $300 and $3 a point, up to $1,500" {
+  var career = new_career
+  expect career.points() == 206 and career.league_fee() == 918
+  dominate(edit career, 5)
+  career.obey(:schedule([8], :league))
+  expect career.points() > 2000 and career.league_fee() == 1500
+  expect career.itinerary(first_week + 7, career.location).lines[0]
+    == Line { item: :league, amount: 1500 }
+}
+
+test "a qualifier who wins a major has its points, its bonus and its prize" {
+  var career = new_career
+  dominate(edit career, 5)
+  expect career.result_in(first_week + 4)
+    == Result { week: first_week + 4, event: 0, stage: :title, points: 2030 }
+  expect career.last_lines()[0] == Line { item: :prize, amount: 1_200_000 }
+  expect career.best_rank == career.rank() and career.rank() < 30
+}
+
+test "results that no longer count can expire without costing anything" {
+  var career = new_career
+  dominate(edit career, 28)
+  expect defense.warning(career).ends_with("(New York). Other results will take their place.")
+}
+
+test "the career ends when a week closes more than $4,000 overdrawn, and not before" {
+  var career = new_career
+  debt = each(4000, 4001)
+  career.account.post(Line { item: :fine, amount: 350 - 3000 - debt })
+  play_weeks(edit career, 1)
+  expect career.account.balance == -debt and (career.ending() == :broke) == (debt == 4001)
+}
+
+test "a signing fee has to be in hand, to the dollar, but a coach can be let go in debt" {
+  var career = new_career
+  career.account.post(Line { item: :fine, amount: -2001 })
+  expect career.obey(:hire(:club)) fails :cannot_afford(:club)
+  career.account.post(Line { item: :prize, amount: 1 })
+  career.obey(:hire(:club))
+  play_weeks(edit career, 1)
+  career.obey(:hire(:nobody))
+  expect career.account.balance == -600 and career.coach == :nobody
+}
+
+test "a traveling coach's guidance comes and goes with them" {
+  var career = new_career
+  skill = career.player().skill(:hard)
+  career.account.post(Line { item: :prize, amount: 1000 })
+  career.obey(:hire(:touring))
+  expect career.player().skill(:hard) == skill + 20
+  career.obey(:hire(:nobody))
+  expect career.player().skill(:hard) == skill
+}
+
+test "a new order replaces the plan for its weeks, and no others" {
+  var career = new_career
+  career.obey(:enter([choice(5, 0), choice(6, 1), choice(5, 2), choice(7, 0)]))
+  expect career.wishes_for(first_week + 4) == [Wish { event: 0 }, Wish { event: 2 }]
+  career.obey(:enter([choice(5, 3)]))
+  career.obey(:schedule([6, 8], :league))
+  career.obey(:enter([choice(8, 1)]))
+  expect [4, 5, 6, 7].map(week => career.wishes_for(first_week + week).map(wish => wish.event))
+    == [[3], [], [0], [1]]
+}
+
+test "a player who is turned down goes home, pays the fare, and has nothing to withdraw from" {
+  var career = accepted_in_canberra()
+  career.obey(:enter([choice(4, 0)]))
+  play_weeks(edit career, 2)
+  expect career.obey(:withdraw(4)) fails :not_entered(4)
+  play_weeks(edit career, 1)
+  expect career.report?.engagement == :off(:rest(:home)) and career.location.town is none
+  expect career.last_lines()
+    == [Line { item: :fares, amount: -1088 }, Line { item: :living, amount: -350 }]
+}
+
+// Returns the career after one more week, which begins in Canberra with a fatigue of 50.
+fn week_after_canberra(activity: Activity, condition: Condition) -> Career {
+  var career = accepted_in_canberra()
+  career.obey(:hire(:club))
+  career.obey(:schedule([4], activity))
+  play_weeks(edit career, 2)
+  career.tour.players[career.id].body = Body { fatigue: 50, condition }
+  career.tour.players[career.id].practice = [0, 0, 0]
+  play_weeks(edit career, 1)
+  career
+}
+
+fn fatigue_and_practice(activity: Activity, condition: Condition) -> (Int, Int) {
+  career = week_after_canberra(activity, condition)
+  (career.player().body.fatigue, career.player().practice[Int(Surface.clay)] / 100)
+}
+
+// The flight home adds 24 to fatigue, and the hotel 5. The club coach only helps at home.
+test fatigue_and_practice {
+  :rest(:home), :fit                       => (39, 0)
+  :rest(:away), :fit                       => (33, 0)
+  :train(:clay, :home), :fit               => (64, 15)
+  :train(:clay, :away), :fit               => (45, 6)
+  :league, :fit                            => (66, 0)
+  :league, :injured(:knee, 1)              => (39, 0)
+  :train(:clay, :away), :injured(:knee, 1) => (33, 0)
+}
+
+test "an injury rules out just the weeks that it lasts" {
+  var career = new_career
+  career.obey(:schedule([1, 2, 3], :league))
+  career.tour.players[career.id].body.condition = :injured(:knee, 2)
+  expect [0, 1, 2].map(ahead => words.plan_text(career, first_week + ahead))
+    == ["rest at home (injured)", "rest at home (injured)", "play club league for a fee"]
+}
+
+test "a plan is used once, and isn't there again next season" {
+  var career = new_career
+  career.obey(:schedule([1], :league))
+  play_weeks(edit career, 1)
+  expect career.plans.is_empty()
 }

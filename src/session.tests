@@ -1,5 +1,7 @@
 import ./coaching { Coach }
-import ./helpers { new_career }
+import ./body { Condition }
+import ./calendar { Week }
+import ./helpers { for_each_week, new_career, overworked_career, section_text }
 
 // Returns the reply to the last line.
 fn after(lines: [Str]) -> Text {
@@ -119,4 +121,65 @@ test "no operand makes a command panic" (verb: Verb, week: Ahead, letter: Letter
   var career = new_career
   _ = respond(edit career, "{verb.name} {week}{each("", "{Char(letter)}")}{each("", rest)}")
   expect career.week() - new_career.week() <= 52
+}
+
+table severity(condition: Condition) -> Int {
+  :fit           => 0
+  :aching(_, _)  => 1
+  :injured(_, _) => 2
+}
+
+test "a run of weeks stops at each new ache or injury, and plays on through an old one" {
+  var expected = List<(Week, Text)>(), worst = 0
+  for_each_week((before, after) => {
+    now = severity(after.player().body.condition)
+    is_worse = now > severity(before.player().body.condition)
+    if is_worse { expected.push((after.week(), "Finch is hurt.")) }
+    worst = max(worst, now)
+  })
+
+  var career = overworked_career(), stops = List<(Week, Text)>()
+  while not career.has_just_ended_season() {
+    reason = section_text(respond(edit career, "next 99").text, "Stopped")
+    if reason != "" { stops.push((career.week(), reason)) }
+  }
+
+  expect stops == expected and worst == 2
+  expect career.week() == new_career.week() + 52
+}
+
+test "a run of weeks plays as many as were asked for, and stops at an overdraft" {
+  var career = new_career
+  _ = respond(edit career, "rest 1-52")
+  reply = respond(edit career, "next 3").text
+  expect reply.count("== Season 1") == 3 and not reply.contains("Stopped")
+  expect section_text(respond(edit career, "next 99").text, "Stopped")
+    == "The account is overdrawn."
+  expect career.account.balance == 3000 - 9 * 350
+}
+
+test "a run of weeks stops at a season's end, with its review" {
+  reply = after(["league 1-52", "next 99"])
+  expect reply.count("== Season 1") == 52 and reply.contains("== End of season 1")
+  expect not reply.contains("== Season 2")
+}
+
+test "each command shows its own screen" {
+  expect after(["points"]) == defense.points_table(new_career)
+  expect after(["plan"]) == planner.plan_page(new_career)
+  expect after(["history"]) == history.history_page(new_career)
+  expect after(["rules"]) == rulebook.rules_page()
+  expect after(["rankings 30"]) == listings.rankings_page(new_career, 30)
+  expect after(["calendar 9"]) == planner.calendar_page(new_career, [9])
+  expect after(["next", "list 3b"]).starts_with("Pune (Tour 250, hard), by the rankings")
+  expect after(["next", "next", "next", "results 3b"]).starts_with("3b Pune")
+  expect Verb.all.all(verb => after(["help"]).contains(verb.usage))
+}
+
+test "a signing fee and a fine are on the next bulletin, and only on that one" {
+  orders: List<Str> = ["enter 3e", "next", "withdraw 3", "coach club", "next"]
+  expect section_text(after(orders), "Cash")
+    == "$550, after late withdrawal -$500, signing fee -$1,000, coach -$250, rent and kit -$350."
+  expect section_text(after(orders + ["coach nobody", "next"]), "Cash")
+    == "$200, after rent and kit -$350."
 }
