@@ -1,6 +1,8 @@
 import ./body { Body }
 import ./calendar { Surface }
 import ./defense
+import ./planner
+import ./session
 import ./words
 import ./helpers { choice, new_career, play_weeks }
 import ./tiers { Tier }
@@ -264,4 +266,36 @@ test "a plan is used once, and isn't there again next season" {
   career.obey(:schedule([1], :league))
   play_weeks(edit career, 1)
   expect career.plans.is_empty()
+}
+
+test "the last player into the main draw is told so, and the first into qualifying is one short" {
+  var career = accepted_in_canberra()
+  week = first_week + 2
+  listed = career.tour.entries_for(week)?.players_in(4) else []
+  (at, told, planned) = each(
+    (27, "main draw", "main draw"),
+    (28, "qualifying, missing the main draw by 1", "qualifying"),
+  )
+
+  career.id = listed[at]
+  expect words.plan_text(career, week) == "Canberra (Challenger 75, hard), {told}"
+  expect planner.plan_page(career).contains("Canberra, {planned}")
+}
+
+test "a withdrawal cancels the entry, before the deadline or after it" {
+  var career = accepted_in_canberra()
+  career.obey(:enter([choice(4, 3)]))
+  career.obey(:withdraw(3))
+  career.obey(:withdraw(4))
+  expect career.plans.is_empty()
+  play_weeks(edit career, 1)
+  expect career.accepted_in(first_week + 2) is none and career.accepted_in(first_week + 3) is none
+}
+
+test "an empty account isn't overdrawn, so a run of weeks goes on" {
+  var career = new_career
+  career.obey(:schedule([3, 4, 5], :rest(:home)))
+  career.account.post(Line { item: :fine, amount: 350 - 3000 })
+  _ = session.respond(edit career, "next 3")
+  expect career.account.balance == -350
 }

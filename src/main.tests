@@ -75,3 +75,11 @@ test "a reader that goes away ends the game quietly" with scenarios {
     expect game.wait_for_exit(1m) == 141
   })
 }
+
+test "the welcome says whether the career is being saved" with scenarios {
+  set_time_limit(120s)
+  with_game(() => {
+    expect run_command("--seed 1").stdout.contains("It isn't being saved")
+    expect run_command("career --seed 1").stdout.contains("It's saved after every command.")
+  })
+}

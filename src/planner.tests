@@ -119,3 +119,16 @@ test "the plan calls a place qualifying or main draw, as the draw then does" {
 
   expect draws.size == 2
 }
+
+test "once entries close, the calendar marks only the event that accepted the player" {
+  var career = new_career
+  career.obey(:enter([choice(3, 0), choice(3, 4)]))
+  play_weeks(edit career, 1)
+  page = calendar_page(career, [3])
+  expect page.contains("3e*") and page.count("*") == 1
+  expect calendar_page(career, []).starts_with("\nIn week 4:")
+}
+
+test "with nothing planned, the plan still covers eight weeks" {
+  expect plan_page(new_career).count("(no plans)") == 8
+}

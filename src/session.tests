@@ -183,3 +183,16 @@ test "a signing fee and a fine are on the next bulletin, and only on that one" {
   expect section_text(after(orders + ["coach nobody", "next"]), "Cash")
     == "$200, after rent and kit -$350."
 }
+
+test "a run that has played all of its weeks gives no reason to stop" {
+  expect not after(["next 1"]).contains("Stopped") and after(["next 1"]) == after(["next"])
+  expect after(["next 2"]).contains("Stopped")
+}
+
+test "a finished career plays no more weeks, and opens at its verdict" {
+  var career = new_career
+  while career.ending() is none { career.obey(:play_week) }
+  expect respond(edit career, "next 5").text
+    == "This career is over. You can still look around, or quit.\n"
+  expect welcome(career, is_saved: true).starts_with("\n== The end =")
+}
