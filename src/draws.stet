@@ -35,32 +35,28 @@ pub fn play_tournament(
     play,
   )
 
-  spec rest = entrants[direct..]
-  prove every player in qualifying.survivors {
-    qualifying.survivors.count_of(player) >= 1 and rest.count_of(player) >= 1
-  }
+  field = make_draw(edit rng, entrants[..direct] + qualifying.survivors, seeds: tier.main_draw / 4)
+  main = knock_out(field, 1, main_stage, play)
 
-  prove every player in qualifying.survivors { rest.has(player) }
-  prove every played in qualifying.matches { played.stage.is_qualifying() }
+  // Each draw has only its own players, and its own rounds.
+  spec rest = entrants[direct..]
+  prove every player in qualifying.survivors { rest.count_of(player) >= 1 and rest.has(player) }
   prove every played in qualifying.matches {
     rest.count_of(played.winner) >= 1 and rest.count_of(played.loser) >= 1
   }
 
-  prove every played in qualifying.matches { rest.has(played.winner) and rest.has(played.loser) }
-  field = make_draw(edit rng, entrants[..direct] + qualifying.survivors, seeds: tier.main_draw / 4)
-  main = knock_out(field, 1, main_stage, play)
-  prove every played in main.matches { not played.stage.is_qualifying() }
-  prove every player in field {
-    entrants[..direct].count_of(player) + qualifying.survivors.count_of(player) >= 1
+  prove every played in qualifying.matches {
+    played.stage.is_qualifying() and rest.has(played.winner) and rest.has(played.loser)
   }
 
+  prove every played in main.matches { not played.stage.is_qualifying() }
   prove every player in field {
     entrants[..direct].has(player) or qualifying.survivors.has(player)
   }
 
+  // Whoever lost in qualifying is out of the main draw too.
   prove every played in qualifying.matches { losses(qualifying.matches, played.loser) >= 1 }
   prove every played in qualifying.matches { field.count_of(played.loser) == 0 }
-  prove every played in qualifying.matches { not field.has(played.loser) }
   prove every first in qualifying.matches {
     every second in main.matches { not second.has_player(first.loser) }
   }

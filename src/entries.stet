@@ -93,9 +93,6 @@ pub fn Entries.list(self, event: Size) -> List<Entrant> {
 
   var entrants = List<Entrant>()
   for at, place in @placed {
-    invariant every entrant in entrants { entrant.rank <= at }
-    invariant entrants.size == @taken_by_top(at, event)
-    invariant every above, entrant in entrants { @taken_by_top(entrant.rank, event) == above + 1 }
     invariant every player: PlayerId {
       entrants.count(entrant => entrant.player == player)
         == Int(@players.find(player) is some(found) and found < at and @placed[found] == event)

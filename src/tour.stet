@@ -149,7 +149,6 @@ pub fn Tour.play_week(edit self, managed: Instructions?) {
 
   // The lists for two weeks ahead are drawn up on the rankings from before this week's results.
   claim @has_closed_on((old @rankings).lines, managed)
-
   claim @has_published_cuts((old self).week() + 2, @closed[1], old @cuts)
 
   // A list keeps that order until it's played, and only an injury takes a player off it here.
@@ -301,6 +300,7 @@ fn Played.results(self, players: Size) -> List<Result?> {
 
   var earned = List<Result?>.filled(players, none)
   for event, tournament in @tournaments {
+    // The players of the earlier events have their results, and nobody else has one yet.
     invariant earned.size == players
     invariant every player, each in earned {
       if @entries.event_of(player) is some(own) and own < event {
