@@ -1,6 +1,10 @@
 # Notes
 
 ## Open questions
+- Should a place that opens after the deadline go to a player who was turned down? Today it doesn't.
+  If `enter 5a!` misses the main draw by one and someone then withdraws, a lower-ranked player moves
+  up from qualifying. So rule 3 holds when the lists close, but not after that. A list of alternates
+  would mend it, but would change the simulation and spoil old saves.
 - SPEC.md doesn't say what makes a result "eligible", or how many count. Here every result from the
   last 52 weeks is eligible, the best 18 count, and no tournament is compulsory.
 - It doesn't say when the deadline is. Here it's the Monday two weeks before the tournament.

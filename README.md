@@ -28,21 +28,40 @@ place in the main draw. Each week's bulletin has your matches, ranking, aches an
 points that are about to expire.
 
 ## What's proved
-- A player's points are exactly the total of the best 18 results on their record from the last 52
-  weeks, and the published rankings are never stale. Which result goes on the record for each
-  finish is only tested.
-- Everyone is ranked once, and never below a player with fewer points. Of two tied players, exactly
-  one is ahead, and ties never go in a circle. Which tie-break comes first is only tested.
-- Going down the rankings, each player gets the first of their choices that still has room, and no
-  list is overfilled. That these are the deadline's rankings, and that the top of a list skips
-  qualifying, is only tested.
-- In a week, a player finishes once in the tournament that accepted them, and in no other.
-- A tournament with any entrants has one champion, who lost no match. Every other entrant lost
-  exactly one. That nobody plays on after losing is only tested.
-- Each bank statement starts where the last one ended, and its lines explain the whole difference.
-  The amounts, and printing them, are only tested.
-- An order that's refused changes nothing, and an injury only follows an ache and a week of matches.
+Each proof is about what the game works out. That a screen prints it correctly is only tested.
 
-The rest is only tested: scores, seeding, the calendar, hiding the entry lists until the deadline,
-coaching, saving and the screens. One script plays all ten seasons through the built program.
-Indexes and arithmetic that aren't proved safe are checked at run time.
+- **Points.** A player's points are exactly the total of the best 18 results on their record from
+  the last 52 weeks, and the published rankings are never stale. Each week, a record gains just what
+  was earned: the event that accepted the player, the round that they lost in or the title, and that
+  round's points. Only a rival's record can be wiped, and only at a season's end. The tables of
+  points, the name of each round, and which rivals retire are only tested.
+- **Order.** Everyone is ranked once, and never below a player with fewer points. A tie goes to the
+  best single result, then to fewer events, then to the lower id, so it never goes in a circle.
+- **Entry.** Lists close two weeks ahead, on that Monday's rankings. Going down them, each player
+  gets the first of their choices that still has room, and no list is overfilled. Your choices are
+  the ones in your plan. Turning what you type into that plan is only tested.
+- **After the deadline.** A list keeps its order until it's played. Nobody joins it, and only an
+  injury or an order of yours takes anyone off. The rule of entry is proved for the deadline alone,
+  since a withdrawal can then move a qualifier up (see NOTES.md).
+- **Cuts.** A published cut is the ranking of the last player in at the deadline, and your distance
+  from the main draw is exact.
+- **Draws.** In a week, a player finishes once in the tournament that accepted them, and in no
+  other. The top of a list skips qualifying, and the rest only reach the main draw as qualifiers. A
+  tournament with any entrants has one champion, who lost no match. Every other entrant lost exactly
+  one, and played no more after it. Seeding, byes and scores are only tested.
+- **Cash.** Each week's statement starts where the last one ended and ends at your balance, and its
+  lines explain the whole difference. The amounts are only tested.
+- **Hidden entries.** A week that can still be entered has no list yet, its cuts only change when
+  its entries close, and no reply plays a copy of the tour ahead to find out. That `calendar` picks
+  the right week's cuts is only tested.
+- An order that's refused changes nothing, and a body is only injured after an ache and a week of
+  matches.
+
+## What's only tested
+The rest is only tested: the calendar, forecasts, coaching, travel, fatigue, when `next` stops, how a
+career ends, and saving. The bulletin, `history` and the calendar's cuts are checked in every week
+of one season that has titles and injuries, against figures that the tests work out for themselves.
+One script plays all ten seasons through the built program.
+
+The proofs don't rule out a crash. Indexes and arithmetic that aren't proved safe are checked at run
+time.
