@@ -57,6 +57,7 @@ pub fn play_tournament(
   // Whoever lost in qualifying is out of the main draw too.
   prove every played in qualifying.matches { losses(qualifying.matches, played.loser) >= 1 }
   prove every played in qualifying.matches { field.count_of(played.loser) == 0 }
+  prove every played in qualifying.matches { not field.has(played.loser) }
   prove every first in qualifying.matches {
     every second in main.matches { not second.has_player(first.loser) }
   }

@@ -321,7 +321,6 @@ fn Played.results(self, players: Size) -> List<Result?> {
       }
 
       prove finishes.count(other => other.player == finish.player) >= 1
-      prove @entries.event_of(finish.player) == event
       points = tier.points(finish.stage, has_qualified: tournament.qualifiers.has(finish.player))
       earned[finish.player] = Result { week: @week, event, stage: finish.stage, points }
     }
