@@ -132,3 +132,12 @@ test "once entries close, the calendar marks only the event that accepted the pl
 test "with nothing planned, the plan still covers eight weeks" {
   expect plan_page(new_career).count("(no plans)") == 8
 }
+
+test "a season in the league ends with the cash that the plan said" {
+  var career = new_career
+  career.obey(:schedule(List.filled_by(52, at => at + 1), :league))
+  last_row = flat(plan_page(career).lines()[52])
+  play_weeks(edit career, 52)
+  expect career.account.balance == 15_514
+  expect last_row == "52 play club league for a fee -$50 $15,514"
+}
