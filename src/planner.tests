@@ -1,4 +1,7 @@
-import ./helpers { choice, flat, for_each_week, new_career, play_weeks }
+import ./coaching { Coach }
+import ./helpers { choice, flat, for_each_week, new_career, overworked_career, play_weeks }
+import ./orders { Activity }
+import ./travel { Style }
 
 test prospect {
   Cut { direct: 200, qualifying: 250 }, 200   => :direct
@@ -140,4 +143,37 @@ test "a season in the league ends with the cash that the plan said" {
   play_weeks(edit career, 52)
   expect career.account.balance == 15_514
   expect last_row == "52 play club league for a fee -$50 $15,514"
+}
+
+// Reads a row's last two columns, which are Net and Cash.
+fn printed_money(row: Str) -> List<Int> {
+  row.words().list().last_items(2).map(word => {
+    word.replace("$", "").replace(",", "").to_int() else panic("an amount is a number")
+  })
+}
+
+type Routine = List<Activity> where 1 <= it.size <= 6
+
+test "a year with no tournaments leaves exactly the plan's cash, in every week" (
+  start: WeekNumber,
+  routine: Routine,
+  coach: Coach,
+  style: Style,
+) {
+  set_time_limit(120s)
+  var career = overworked_career()
+  play_weeks(edit career, start - 1)
+  career.obey(:travel(style))
+  if coach.signing_fee() <= career.account.balance { career.obey(:hire(coach)) }
+  for week in career.week()..career.week() + 52 {
+    if career.accepted_in(week) is not none { career.obey(:withdraw(number_of(week))) }
+    career.obey(:schedule([number_of(week)], routine[week % routine.size]))
+  }
+
+  page = plan_page(career)
+  for row in page.lines()[1..=52] {
+    if career.ending() is not none { break }
+    career.obey(:play_week)
+    expect printed_money(row)[1] == career.account.balance
+  }
 }
