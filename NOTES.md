@@ -37,6 +37,7 @@
 - A major's main draw is the best of five sets, and all else the best of three.
 - A coach's signing fee is four weeks' pay, and has to be in hand. A traveling coach doubles fares.
 - The league pays $300 and $3 a point, up to $1,500. With no points, that's less than the rent.
+  `plan` counts each week's fee on the points that will be left by then, if no more are won.
 - `next N` stops early at a new ache or injury, a missed cut, an overdraft, a season's end, or a
   deadline with nothing planned.
 - Rivals retire at 34 and lose their points, and 18-year-olds replace them.

@@ -218,8 +218,11 @@ fn Career.hire(edit self, coach: Coach) {
   @tour.players[@id].guidance = coach.guidance
 }
 
-// A club pays more for a bigger name, as far as its budget goes.
-pub fn Career.league_fee(self) -> Int { min(300 + 3 * @points(), 1500) }
+// A club pays more for a bigger name, as far as its budget goes. For a later week, this supposes
+// that the player wins no more points.
+pub fn Career.league_fee(self, week: Week) -> Int {
+  min(300 + 3 * ranking.standing(@id, @results(), week).points, 1500)
+}
 
 pub fn Career.is_injured_in(self, week: Week) -> Bool {
   @player().body.condition is :injured(_, weeks_out) and week < @week() + weeks_out
@@ -263,7 +266,7 @@ pub fn Career.itinerary(self, week: Week, from: Location) -> Itinerary {
 
   trip = @trip(from, location)
   lines = [
-    Line { item: :league, amount: if engagement == :off(:league) { @league_fee() } else { 0 } },
+    Line { item: :league, amount: if engagement == :off(:league) { @league_fee(week) } else { 0 } },
     Line { item: :fares, amount: -trip.fare },
     Line { item: :hotel, amount: -trip.hotel },
     Line { item: :coach, amount: -@coach.fee },

@@ -151,10 +151,10 @@ fn dominate(edit career: Career, weeks: Int) {
 
 test "the league pays $300 and $3 a point, up to $1,500" {
   var career = new_career
-  expect career.points() == 206 and career.league_fee() == 918
+  expect career.points() == 206 and career.league_fee(career.week()) == 918
   dominate(edit career, 5)
   career.obey(:schedule([8], :league))
-  expect career.points() > 2000 and career.league_fee() == 1500
+  expect career.points() > 2000 and career.league_fee(career.week()) == 1500
   expect career.itinerary(first_week + 7, career.location).lines[0]
     == Line { item: :league, amount: 1500 }
 }

@@ -21,7 +21,7 @@ pub fn status_page(career: Career) -> Text {
     )
     + section("Body", [words.body_text(player.body)])
     + section("Cash", [
-      "{dollars(career.account.balance)}. A week at home costs {dollars(living_cost + career.coach.fee)}, and the league would pay {dollars(career.league_fee())}.",
+      "{dollars(career.account.balance)}. A week at home costs {dollars(living_cost + career.coach.fee)}, and the league would pay {dollars(career.league_fee(career.week()))}.",
     ])
 }
 

@@ -103,8 +103,8 @@ test "the plan runs to the last planned week, with each week's stake and worst c
     "6 rest at home (no plans) -$1,438 $4,216",
     "7 rest at home (no plans) 13 -$350 $3,866",
     "8 rest at home (no plans) -$350 $3,516",
-    "9 play club league for a fee 25 $568 $4,084",
-    "10 train on clay at home -$350 $3,734",
+    "9 play club league for a fee 25 $490 $4,006",
+    "10 train on clay at home -$350 $3,656",
   ]
 }
 
