@@ -1,6 +1,7 @@
 import ./coaching { Coach }
+import ./entries { Wish }
 import ./helpers { choice, flat, for_each_week, new_career, overworked_career, play_weeks }
-import ./orders { Activity }
+import ./orders { Activity, Choice }
 import ./travel { Style }
 
 test prospect {
@@ -176,4 +177,12 @@ test "a year with no tournaments leaves exactly the plan's cash, in every week" 
     career.obey(:play_week)
     expect printed_money(row)[1] == career.account.balance
   }
+}
+
+test "an entry for the main draw only is planned with the main draw's prize" {
+  var career = new_career
+  career.obey(:enter([Choice { week: 5, wish: Wish { event: 0, direct_only: true } }]))
+
+  // That's $24,000, less $1,088 for the fare, $400 for the hotel and $350 for the rent.
+  expect flat(plan_page(career).lines()[5]) == "5 entering Melbourne (5a!) $22,162 $23,762"
 }
