@@ -186,3 +186,41 @@ test "an entry for the main draw only is planned with the main draw's prize" {
   // That's $24,000, less $1,088 for the fare, $400 for the hotel and $350 for the rent.
   expect flat(plan_page(career).lines()[5]) == "5 entering Melbourne (5a!) $22,162 $23,762"
 }
+
+// Enters one event at its deadline and plays it. Returns false if the plan's suppositions didn't
+// hold: the player was turned down, or asked for either draw and last year's cut was a bad guide.
+fn check_planned_entry(before: Career, wish: Wish) -> Bool {
+  var career = copy before
+  week = career.week() + 2
+  career.obey(:enter([Choice { week: number_of(week), wish }]))
+  planned = printed_money(plan_page(career).lines()[3])[0]
+  looked_direct = career.rank() <= (latest_cut(career, week, wish.event).direct else 500)
+  play_weeks(edit career, 3)
+
+  result = career.result_in(week) else return false
+  tournament = career.tour.last_week?.tournaments[wish.event] else panic("it was played")
+  was_direct = not result.stage.is_qualifying() and not tournament.qualifiers.has(career.id)
+  if not wish.direct_only and was_direct != looked_direct { return false }
+
+  tier = events_in(week)[wish.event].tier
+  bills = (career.report?.statement.lines else []).filter(line => line.item != :prize)
+  first_prize = tier.prize(if was_direct { first_round(tier) } else { :qualifying_1 })
+  expect planned == bills.sum(line => line.amount) + first_prize
+  true
+}
+
+test "any entry that goes as planned nets what the plan said, apart from what winning adds" {
+  set_time_limit(120s)
+  direct_only = each(false, true)
+  var career = new_career, checked = 0
+  career.obey(:schedule(List.filled_by(52, at => at + 1), :league))
+  for _ in 0..47 {
+    for event in 0..events_in(career.week() + 2).size {
+      if check_planned_entry(career, Wish { event, direct_only }) { checked += 1 }
+    }
+
+    career.obey(:play_week)
+  }
+
+  expect checked > 100
+}
