@@ -38,6 +38,8 @@
 - A coach's signing fee is four weeks' pay, and has to be in hand. A traveling coach doubles fares.
 - The league pays $300 and $3 a point, up to $1,500. With no points, that's less than the rent.
   `plan` counts each week's fee on the points that will be left by then, if no more are won.
+- Until a week's entries close, `plan` guesses between the main draw and qualifying from last year's
+  cut and today's ranking. A first choice with a `!` always counts as the main draw.
 - `next N` stops early at a new ache or injury, a missed cut, an overdraft, a season's end, or a
   deadline with nothing planned.
 - Rivals retire at 34 and lose their points, and 18-year-olds replace them.

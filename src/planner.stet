@@ -90,7 +90,8 @@ fn worst_income(career: Career, week: Week, itinerary: Itinerary) -> Int {
   :tournament(event) = itinerary.engagement else return bills
   tier = events_in(week)[event].tier
   is_direct = if career.is_open(week) {
-    prospect(latest_cut(career, week, event), career.rank()) == :direct
+    career.wishes_for(week)[0].direct_only
+      or prospect(latest_cut(career, week, event), career.rank()) == :direct
   } else {
     career.places_off_main_draw(week, event) == 0
   }
