@@ -224,3 +224,12 @@ test "any entry that goes as planned nets what the plan said, apart from what wi
 
   expect checked > 100
 }
+
+test "the calendar doesn't call a player out of an event that has accepted them" {
+  var career = new_career
+  career.obey(:enter([choice(13, 1)]))
+  play_weeks(edit career, 12)
+  expect short_plan(career, career.week()) == "Morelos, qualifying"
+  expect flat(calendar_page(career, [13]).lines()[4])
+    == "13b* Morelos, MEX Challenger 125 hard 160 / 250 qualify $614"
+}
