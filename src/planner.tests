@@ -233,3 +233,41 @@ test "the calendar doesn't call a player out of an event that has accepted them"
   expect flat(calendar_page(career, [13]).lines()[4])
     == "13b* Morelos, MEX Challenger 125 hard 160 / 250 qualify $614"
 }
+
+// Returns the word under You, for each of a week's events.
+fn printed_prospects(career: Career, week: Week) -> List<Text> {
+  calendar_page(career, [number_of(week)])
+    .lines()
+    .filter(row => row.starts_with("{number_of(week)}"))
+    .map(row => "{row.words().list().last_items(2)[0]}")
+}
+
+// Returns the calendar's word for the place that the player holds.
+fn place_held(career: Career, week: Week) -> Text {
+  event = career.accepted_in(week) else return "out"
+  if career.places_off_main_draw(week, event) == 0 { "direct" } else { "qualify" }
+}
+
+test "for a closed week, the calendar has the place that's held, or that entering would have won" {
+  set_time_limit(120s)
+  for_each_week((deadline, after) => {
+    week = deadline.week() + 2
+    var won = List<Text>()
+    for event in 0..events_in(week).size {
+      var career = copy deadline
+      career.obey(:enter([choice(number_of(week), event)]))
+      career.obey(:play_week)
+      won.push(place_held(career, week))
+
+      // In the week that follows, a rival's withdrawal may move the player up.
+      career.obey(:play_week)
+      if career.accepted_in(week) == event {
+        expect printed_prospects(career, week)[event] == place_held(career, week)
+      } else {
+        expect printed_prospects(career, week)[event] == won[event]
+      }
+    }
+
+    expect printed_prospects(after, week) == won
+  })
+}
