@@ -23,8 +23,7 @@ pub fn bulletin(career: Career) -> Text {
 
 // Returns a player's name, and the ranking with which they entered.
 pub fn entrant_name(career: Career, played: Played, id: PlayerId) -> Text {
-  at = played.entries.players.find(id) else panic("every entrant was ranked at the deadline")
-  words.player_name(career.tour.players[id], at + 1)
+  words.player_name(career.tour.players[id], played.entries.rank_of(id))
 }
 
 fn own_week(career: Career, report: Report, played: Played) -> List<Text> {

@@ -125,6 +125,11 @@ pub proof fn nobody_is_on_two_lists(entries: Entries, one: Size, other: Size) {
   }
 }
 
+// Returns a player's ranking at the deadline.
+pub fn Entries.rank_of(self, player: PlayerId) -> Int {
+  1 + (@players.find(player) else panic("every player was ranked at the deadline"))
+}
+
 pub fn Entries.event_of(self, player: PlayerId) -> Size? { @placed[try @players.find(player)] }
 
 // Takes a player off their list, so that everyone below them on it moves up a place.

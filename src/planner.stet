@@ -30,7 +30,8 @@ pub fn calendar_page(career: Career, numbers: [WeekNumber]) -> Text {
   weeks.map(week => week_page(career, week)).join("") + """
 
     Cut is the lowest ranking that got into the main draw / into qualifying: last
-    year's, until entries close. You is what that would mean at {words.ordinal(career.rank())}.
+    year's, until entries close. You is what that would mean at {words.ordinal(career.rank())}, or
+    once they have closed, at your ranking on the day of the deadline.
 
     """
 }
@@ -60,7 +61,7 @@ fn week_page(career: Career, week: Week) -> Text {
       "{event.tier.title}",
       "{event.surface.name}",
       "{cut_text(cut.direct)} / {cut_text(cut.qualifying)}",
-      "{prospect(cut, career.rank()).name}",
+      "{prospect_in(career, week, index).name}",
       dollars(career.trip(from, travel.venue(event)).fare),
     ])
   }
@@ -80,6 +81,16 @@ fn prospect(cut: Cut, rank: Int) -> Prospect {
   if rank <= (cut.qualifying else rank) { :qualify } else { :out }
 }
 
+// Returns the place that the player holds in an event, or else the one that their ranking is worth.
+fn prospect_in(career: Career, week: Week, event: Size) -> Prospect {
+  if career.accepted_in(week) == event {
+    return if career.places_off_main_draw(week, event) == 0 { :direct } else { :qualify }
+  }
+
+  rank = career.tour.entries_for(week)?.rank_of(career.id) else career.rank()
+  prospect(latest_cut(career, week, event), rank)
+}
+
 fn latest_cut(career: Career, week: Week, event: Size) -> Cut {
   career.tour.latest_cut(week, event) else panic("every event was played last year")
 }
@@ -89,13 +100,8 @@ fn worst_income(career: Career, week: Week, itinerary: Itinerary) -> Int {
   bills = itinerary.lines.sum(line => line.amount)
   :tournament(event) = itinerary.engagement else return bills
   tier = events_in(week)[event].tier
-  is_direct = if career.is_open(week) {
-    career.wishes_for(week)[0].direct_only
-      or prospect(latest_cut(career, week, event), career.rank()) == :direct
-  } else {
-    career.places_off_main_draw(week, event) == 0
-  }
-
+  is_direct = prospect_in(career, week, event) == :direct
+    or (career.is_open(week) and career.wishes_for(week)[0].direct_only)
   bills + tier.prize(if is_direct { first_round(tier) } else { :qualifying_1 })
 }
 
