@@ -154,3 +154,15 @@ test "a missed cut is the ranking of the last player into the draw that was aske
     "Accepted for week 3: Canberra (Challenger 75, hard), main draw.",
   ]
 }
+
+test "a player who falls back on their first event's qualifying is told of each cut on the way" {
+  var career = new_career
+  main_draw = Choice { week: 6, wish: Wish { event: 1, direct_only: true } }
+  career.obey(:enter([main_draw, choice(6, 0), choice(6, 1)]))
+  play_weeks(edit career, 4)
+  expect entry_news(career).map(line => "{line.cut(',').0}") == [
+    "Missed the cut at Launceston",
+    "Missed the cut at Montpellier",
+    "Accepted for week 6: Launceston (Challenger 125",
+  ]
+}
