@@ -166,3 +166,30 @@ test "a player who falls back on their first event's qualifying is told of each 
     "Accepted for week 6: Launceston (Challenger 125",
   ]
 }
+
+// Returns the career after the coming deadline, for which it had these wishes.
+fn after_asking(deadline: Career, wishes: [Wish]) -> Career {
+  var career = copy deadline
+  career.obey(:enter(wishes.map(wish => Choice { week: number_of(deadline.week() + 2), wish })))
+  career.obey(:play_week)
+  career
+}
+
+test "the news of any two choices is the first's, and then the second's if the first missed" {
+  set_time_limit(120s)
+  var career = new_career
+  play_weeks(edit career, each(0..4))
+  wishes = List.filled_by(2 * events_in(career.week() + 2).size, at => Wish {
+    event: at / 2,
+    direct_only: at % 2 == 0,
+  })
+
+  alone = wishes.map(wish => entry_news(after_asking(career, [wish])))
+  for first, news in alone {
+    for second in 0..wishes.size {
+      if second == first { continue }
+      expected = if news[0].starts_with("Missed") { news[..1] + alone[second] } else { news }
+      expect entry_news(after_asking(career, [wishes[first], wishes[second]])) == expected
+    }
+  }
+}
