@@ -133,7 +133,9 @@ fn entry_news(career: Career) -> List<Text> {
   accepted = career.accepted_in(week)
   var lines = List<Text>()
   for wish in career.wishes_for(week) {
-    if wish.event == accepted { break }
+    is_granted = wish.event == accepted
+      and (not wish.direct_only or career.places_off_main_draw(week, wish.event) == 0)
+    if is_granted { break }
     cut = career.tour.latest_cut(week, wish.event) else panic("this event's entries have closed")
     last_in = (if wish.direct_only { cut.direct } else { cut.qualifying })
       else panic("an event only turns a player away when it's full")
