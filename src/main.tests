@@ -1,7 +1,7 @@
 // These tests run the real main on a simulated machine.
 import server/scenarios {
   CommandResult, becomes_true, read_file, read_file_bytes, run_command, set_disk_fault,
-  start_command,
+  start_command, write_file,
 }
 
 fn with_game(scene: fn()) {
@@ -31,6 +31,19 @@ test "a resumed career goes on just as if it had never stopped" with scenarios {
       exit_code: 1,
       stderr: "points: that career was started with another seed\n",
     }
+  })
+}
+
+// An earlier build saved this, after ten weeks that have every kind of order.
+const earlier_save: [u8] = embed "golden/career"
+
+test "a career that an earlier build saved still loads" with scenarios {
+  set_time_limit(120s)
+  with_game(() => {
+    write_file("career", earlier_save)
+    game = run_command("career", input: "plan\n")
+    expect game.exit_code == 0 and game.stdout.contains("It's Monday of week 11.")
+    expect game.stdout.contains("entering Paris (22a)")
   })
 }
 
