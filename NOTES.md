@@ -3,8 +3,15 @@
 ## Open questions
 - Should a place that opens after the deadline go to a player who was turned down? Today it doesn't.
   If `enter 5a!` misses the main draw by one and someone then withdraws, a lower-ranked player moves
-  up from qualifying. So rule 3 holds when the lists close, but not after that. A list of alternates
-  would mend it, but would change the simulation and spoil old saves.
+  up from qualifying. So rule 3 holds when the lists close, but not after that. With seed 12,
+  `enter 6b!` is turned down at 200th, and in week 6 `list 6b` has the 209th in the main draw. A list
+  of alternates would mend it, but would spoil old saves, and could call a player up for a week that
+  they've been told is free.
+- Should an entry be accepted for a week that an injury already rules out? Today it is. The bulletin
+  says "Accepted", and a week later the player is withdrawn for free. Turning it down would give the
+  place to a rival, and so spoil old saves.
+- Should a range that runs backwards be refused? Today `rest 9-7` runs on into next season, as
+  `rest 50-2` does, so a slip of the fingers replaces 51 weeks' plans, and there's no undo.
 - SPEC.md doesn't say what makes a result "eligible", or how many count. Here every result from the
   last 52 weeks is eligible, the best 18 count, and no tournament is compulsory.
 - It doesn't say when the deadline is. Here it's the Monday two weeks before the tournament.
@@ -40,8 +47,9 @@
   `plan` counts each week's fee on the points that will be left by then, if no more are won.
 - Until a week's entries close, `plan` guesses between the main draw and qualifying from last year's
   cut and today's ranking. A first choice with a `!` always counts as the main draw.
-- `next N` stops early at a new ache or injury, a missed cut, an overdraft, a season's end, or a
-  deadline with nothing planned.
+- `next N` stops early at a new ache or injury, a week whose every choice was turned down, an
+  overdraft, a season's end, or a deadline with nothing planned.
+- In the last season, weeks after the retirement can still be planned, though they're never played.
 - Rivals retire at 34 and lose their points, and 18-year-olds replace them.
 - A save is the seed and the orders, which are played again to load it. So a change to the
   simulation spoils old saves. One whose points or cash come out differently is refused.

@@ -39,7 +39,8 @@ Each proof is about what the game works out. That a screen prints it correctly i
   best single result, then to fewer events, then to the lower id, so it never goes in a circle.
 - **Entry.** Lists close two weeks ahead, on that Monday's rankings. Going down them, each player
   gets the first of their choices that still has room, and no list is overfilled. Your choices are
-  the ones in your plan. Turning what you type into that plan is only tested.
+  the ones in your plan. Turning what you type into that plan is only tested, and so is what the
+  rivals ask for.
 - **After the deadline.** A list keeps its order until it's played. Nobody joins it, and only an
   injury or an order of yours takes anyone off. The rule of entry is proved for the deadline alone,
   since a withdrawal can then move a qualifier up (see NOTES.md).
@@ -54,13 +55,15 @@ Each proof is about what the game works out. That a screen prints it correctly i
 - **Hidden entries.** A week that can still be entered has no list yet, its cuts only change when
   its entries close, and no reply plays a copy of the tour ahead to find out. That `calendar` picks
   the right week's cuts is only tested.
-- An order that's refused changes nothing, and a body is only injured after an ache and a week of
-  matches.
+- **Orders.** An order that's refused changes nothing. Which ones are refused is only tested.
+- **Injuries.** A week's end only injures a player who already had an ache, and played that week.
+  Working out who played is only tested.
 
 ## What's only tested
 The rest is only tested: the calendar, forecasts, coaching, travel, fatigue, when `next` stops, how a
 career ends, and saving. The bulletin, `history` and the calendar's cuts are checked in every week
 of one season that has titles and injuries, against figures that the tests work out for themselves.
+The cash in `plan` is checked by playing the plans out, and an earlier build's save has to load.
 One script plays all ten seasons through the built program.
 
 The proofs don't rule out a crash. Indexes and arithmetic that aren't proved safe are checked at run
