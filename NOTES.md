@@ -1,44 +1,35 @@
 # Notes
 
 ## Open questions
-- Should a place that opens after the deadline go to a player who was turned down? Today it doesn't.
-  If `enter 5a!` misses the main draw by one and someone then withdraws, a lower-ranked player moves
-  up from qualifying. So rule 3 holds when the lists close, but not after that. With seed 12,
-  `enter 6b!` is turned down at 200th, and in week 6 `list 6b` has the 209th in the main draw. A list
-  of alternates would mend it, but would spoil old saves, and could call a player up for a week that
-  they've been told is free.
 - Should an entry be accepted for a week that an injury already rules out? Today it is. The bulletin
   says "Accepted", and a week later the player is withdrawn for free. Turning it down would give the
   place to a rival, and so spoil old saves.
 - Should a range that runs backwards be refused? Today `rest 9-7` runs on into next season, as
   `rest 50-2` does, so a slip of the fingers replaces 51 weeks' plans, and there's no undo.
-- SPEC.md doesn't say what makes a result "eligible", or how many count. Here every result from the
-  last 52 weeks is eligible, the best 18 count, and no tournament is compulsory.
-- It doesn't say when the deadline is. Here it's the Monday two weeks before the tournament.
-- It doesn't say how the game ends. Here the player retires at 34, or sooner if a week ends more
-  than $4,000 overdrawn.
-- It doesn't ask for saving. Ten seasons are too long for one sitting, so the game saves if it's
-  given a file's name. It touches no other file.
 
 ## Rules that must always hold
 1. My points are exactly the total of my best 18 results from the last 52 weeks.
 2. Nobody with fewer points is ranked above me, and a tie is always settled the same way.
-3. Nobody ranked below me at the deadline is given a place that I asked for and would have preferred.
+3. When the lists close, nobody ranked below me is given a place that I asked for and would have
+   preferred. After that, a list keeps its order and nobody joins it.
 4. Nobody plays two tournaments in one week.
 5. Every draw has one champion, who lost no match, and everyone else in it lost exactly one.
 6. My cash changes only by what the bulletin lists.
 7. I can't see who else has entered until it's too late to change my entry.
 
 ## Other rules
+- Every result from the last 52 weeks is eligible, the best 18 count, and no event is compulsory.
 - A result counts from the Monday after it's played until its week has been played again.
 - A tie goes to the best single result, then to fewer events in the past year, then to the lower id.
 - Every tournament takes one week, including a major and its qualifying. Weeks 50 to 2 have none.
+- Entries close on the Monday two weeks before the tournament.
 - A week's number means the next week that has it, so a number that has passed is next season's.
 - A new `enter`, `rest`, `train` or `league` replaces the week's plan. Once a player is on an entry
   list, they have to withdraw first.
 - A week with no plan, or whose entry is turned down, is spent resting at home, and the fare is paid.
-- A withdrawal moves everyone below it on that list up a place, but lets nobody new onto the list.
-  It costs $500 after the deadline, unless the player has an ache or an injury.
+- A withdrawal moves everyone below it on that list up a place. There are no alternates, so nobody
+  who was turned down gets back in, even if a lower-ranked player then moves into the main draw.
+- A withdrawal costs $500 after the deadline, unless the player has an ache or an injury.
 - An injured player rests in place of any other plan, and is taken off that week's list for free.
 - The top quarter of a main draw is seeded, and gets any byes first. Byes count as rounds won.
 - A major's main draw is the best of five sets, and all else the best of three.
@@ -49,8 +40,10 @@
   cut and today's ranking. A first choice with a `!` always counts as the main draw.
 - `next N` stops early at a new ache or injury, a week whose every choice was turned down, an
   overdraft, a season's end, or a deadline with nothing planned.
+- The player retires at 34. The career ends sooner if a week ends more than $4,000 overdrawn.
 - In the last season, weeks after the retirement can still be planned, though they're never played.
 - Rivals retire at 34 and lose their points, and 18-year-olds replace them.
+- The game saves if it's given a file's name. It touches no other file.
 - A save is the seed and the orders, which are played again to load it. So a change to the
   simulation spoils old saves. One whose points or cash come out differently is refused.
 - If two games share a file, the one that finds it changed stops without saving.
