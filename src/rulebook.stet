@@ -16,7 +16,8 @@ pub fn rules_page() -> Text {
     "Entries close {deadline_weeks} weeks ahead, on that Monday's rankings. From the top down, "
       + "each player gets their first choice that still has room. The best ranked are in the "
       + "main draw, and the rest must qualify. Pulling out after the deadline costs "
-      + "{dollars(withdrawal_fine)}, unless you're hurt."
+      + "{dollars(withdrawal_fine)}, unless you're hurt. A withdrawal moves the rest of that "
+      + "list up, but nobody who was turned down gets back in."
   body = "Matches and journeys are tiring. Fatigue weakens you and brings aches, and playing on "
     + "an ache can put you out for weeks. Rest works best at home. Training raises your "
     + "skill, which fades without it."
@@ -50,4 +51,11 @@ test "the rules give each tier's points and prizes" {
     .list()
     .join(" ")
     .contains("Challenger 75 75 44 22 12 6 +4 $200 $700 $9,000")
+}
+
+test "the rules of entry end by saying that there are no alternates" {
+  entry = rules_page().cut_text("\nBody").0.words().list().join(" ")
+  expect entry.ends_with(
+    "A withdrawal moves the rest of that list up, but nobody who was turned down gets back in."
+  )
 }
