@@ -47,6 +47,24 @@ test "a career that an earlier build saved still loads" with scenarios {
   })
 }
 
+// An earlier build saved this in week 7, with seed 4. It had obeyed `league 9-7` and `rest 50-2` in
+// week 1, and then `enter 8c` and `enter 9c 10c` with the player out until week 10.
+const earlier_slips: [u8] = embed "golden/career_with_slips"
+
+test "an earlier build's backward ranges and injured entries load as they were" with scenarios {
+  set_time_limit(120s)
+  with_game(() => {
+    write_file("career", earlier_slips)
+    game = run_command("career", input: "list 8c\nplan\nnext\n")
+    expect game.exit_code == 0 and game.stdout.contains("<- you")
+    expect game.stdout.count("play club league for a fee") == 39
+    expect game.stdout.contains("Accepted for week 9: Curitiba")
+
+    // They're still in the file that this build has saved.
+    expect run_command("career", input: "list 9c\n").stdout.contains("<- you")
+  })
+}
+
 test "a file that isn't a career is left alone" with scenarios {
   with_game(() => {
     expect run_command("notes", input: "next\n")
