@@ -26,6 +26,7 @@
 - A week's number means the next week that has it, so a number that has passed is next season's.
 - A new `enter`, `rest`, `train` or `league` replaces the week's plan. Once a player is on an entry
   list, they have to withdraw first.
+- No choice may be listed twice in one `enter`. `5a!` and `5a` are different choices.
 - A week with no plan, or whose entry is turned down, is spent resting at home, and the fare is paid.
 - A withdrawal moves everyone below it on that list up a place. There are no alternates, so nobody
   who was turned down gets back in, even if a lower-ranked player then moves into the main draw.

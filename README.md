@@ -55,7 +55,8 @@ Each proof is about what the game works out. That a screen prints it correctly i
 - **Hidden entries.** A week that can still be entered has no list yet, its cuts only change when
   its entries close, and no reply plays a copy of the tour ahead to find out. That `calendar` picks
   the right week's cuts is only tested.
-- **Orders.** An order that's refused changes nothing. Which ones are refused is only tested.
+- **Orders.** An order that's refused changes nothing. An entry that lists a choice twice is never
+  taken. Which other orders are refused is only tested.
 - **Injuries.** A week's end only injures a player who already had an ache, and played that week.
   Working out who played is only tested.
 

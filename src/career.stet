@@ -172,8 +172,16 @@ spec fn Career.follows_week(self, before: Career) -> Bool {
 
 // Replaces the plans for each week that the choices name.
 fn Career.enter(edit self, choices: [Choice]) {
+  // No choice may be listed twice.
+  claim if succeeds { choices.all_distinct(choice => choice) }
+
   var wishes = Map<Week, List<Wish>>()
-  for choice in choices {
+  for done, choice in choices {
+    invariant choices[..done].all_distinct(each => each)
+    invariant every each in choices[..done] {
+      wishes.get(@week_numbered(each.week)) is some(earlier) and earlier.has(each.wish)
+    }
+
     week = @week_numbered(choice.week)
     if choice.wish.event >= events_in(week).size { fail Refusal.no_such_event(choice) }
     if not @is_open(week) { fail Refusal.entries_closed(choice.week) }

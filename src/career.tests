@@ -56,6 +56,21 @@ test "an entry is refused after its deadline, along with the rest of its order" 
   expect career.wishes_for(first_week + 8) == [] and career.accepted_in(first_week + 2) == 4
 }
 
+test "an entry is refused for its first repeated choice, wherever that comes, and for no other" {
+  main_draw = Choice { week: 5, wish: Wish { event: 0, direct_only: true } }
+  pool = [choice(5, 0), main_draw, choice(5, 3), choice(6, 3)]
+  choices = List.filled_by(each(2..=4), _ => pool[each(0..4)])
+  var career = new_career
+  for at, listed in choices {
+    if choices[..at].has(listed) {
+      expect career.obey(:enter(choices)) fails Refusal.listed_twice(listed)
+      return
+    }
+  }
+
+  expect career.obey(:enter(choices)) succeeds
+}
+
 test "withdrawing is free before the deadline, and fined after it" {
   var career = accepted_in_canberra()
   cash = career.account.balance

@@ -14,6 +14,7 @@ test "an order is confirmed, or refused with its reason" {
   expect after(["enter 5a! 5d"]).words().list().join(" ")
     == "Week 5 entering Melbourne (Major, hard) if in the main draw, or else Burnie (Challenger 75, hard)"
   expect after(["enter 5z"]) == "There's no event 5z.\n"
+  expect after(["enter 5a 5d 5d"]) == "5d is listed twice.\n"
   expect after(["next", "enter 3a"]) == "Entries for week 3 have closed.\n"
   expect after(["next", "rest 1"]) == "Week 1    Next season: rest at home\n"
   expect after(["enter 3e", "next", "withdraw 3"])
