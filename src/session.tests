@@ -22,6 +22,29 @@ test "an order is confirmed, or refused with its reason" {
   expect after(["withdraw"]).starts_with("Usage: withdraw WEEK") and after([""]) == ""
 }
 
+test "a range that's typed backwards is refused, and the plans are kept" {
+  expect after(["enter 5a", "rest 9-7", "plan"]) == after(["enter 5a", "plan"])
+  expect after(["train 1-2 hard", "rest 50-2", "plan"]) == after(["train 1-2 hard", "plan"])
+  expect after(["rest 9-7"]) == "Weeks 9-7 run backwards. If you mean it, type 9-52 1-7.\n"
+}
+
+test "the first range that runs backwards is named, and the whole command is refused" {
+  var career = new_career
+  career.obey(:play_week)
+  expect respond(edit career, "train 4 52-1 8-6 30-20 clay away").text
+    == "Weeks 8-6 run backwards. If you mean it, type 8-52 1-6.\n"
+  expect career.plans.is_empty() and career.journal == [:play_week]
+}
+
+test "a backward range is refused ahead of an entry list, but after a mistake of usage" {
+  expect after(["enter 3e", "next", "rest 3 9-7"]).starts_with("Weeks 9-7 run backwards.")
+  expect after([each("rest 9-7 53", "train 9-7")]).starts_with("Usage: ")
+}
+
+test "the calendar takes any range" {
+  expect after(["calendar 52-1 9-7"]) == after(["calendar 52 1 9-52 1-7"])
+}
+
 test "a run of weeks stops before a deadline passes with nothing planned" {
   reply = after(["rest 3-5", "next 20"])
   expect reply.count("== Season 1") == 3 and reply.contains("Nothing is planned for week 6.")
@@ -55,7 +78,8 @@ test "an idle player goes broke, after a warning, and then takes no more orders"
     .list()
     .join(" ")
     .contains("the bank has stopped the card")
-  expect respond(edit career, each("next", "league 30")).text.starts_with("This career is over.")
+  expect respond(edit career, each("next", "league 30", "rest 9-7")).text
+    .starts_with("This career is over.")
   expect career.account.balance == -4350
 }
 
