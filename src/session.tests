@@ -1,7 +1,8 @@
 import ./coaching { Coach }
 import ./body { Condition }
 import ./calendar { Week }
-import ./helpers { for_each_week, new_career, overworked_career, section_text }
+import ./helpers { for_each_week, new_career, overworked_career, play_weeks, section_text }
+import ./orders { Activity }
 
 // Returns the reply to the last line.
 fn after(lines: [Str]) -> Text {
@@ -39,6 +40,42 @@ test "the first range that runs backwards is named, and the whole command is ref
 test "a backward range is refused ahead of an entry list, but after a mistake of usage" {
   expect after(["enter 3e", "next", "rest 3 9-7"]).starts_with("Weeks 9-7 run backwards.")
   expect after([each("rest 9-7 53", "train 9-7")]).starts_with("Usage: ")
+}
+
+test "every range plans just its own weeks, or else runs backwards and changes nothing" {
+  set_time_limit(120s)
+  var career = new_career
+  _ = respond(edit career, "league 1-52")
+  played = each(0, 1, 2, 12, 13, 51)
+  play_weeks(edit career, played)
+  verbs: List<(Str, Str, Activity)> = [
+    ("rest", "", :rest(:home)),
+    ("train", "clay", :train(:clay, :home)),
+    ("league", "", :league),
+  ]
+
+  for first in 1..=52 {
+    for last in 1..=52 {
+      var numbers: List<Int> = [first]
+      while numbers.last() != last { numbers.push(numbers[numbers.size - 1] % 52 + 1) }
+
+      (verb, surface, activity) = verbs[last % 3]
+      var plans = copy career.plans, orders = career.journal.size
+      reply = respond(edit career, "{verb} {first}-{last} {surface}").text
+      if first <= last or (numbers.size <= 13 and last <= played) {
+        orders += 1
+        for number in numbers {
+          plans[new_career.week() + number - 1 + if number <= played { 52 } else { 0 }] =
+            :off(activity)
+        }
+      } else {
+        expect reply
+          == "Weeks {first}-{last} run backwards. If you mean it, type {first}-52 1-{last}.\n"
+      }
+
+      expect career.plans == plans and career.journal.size == orders
+    }
+  }
 }
 
 test "the calendar takes any range" {
