@@ -4,8 +4,6 @@
 - Should an entry be accepted for a week that an injury already rules out? Today it is. The bulletin
   says "Accepted", and a week later the player is withdrawn for free. Turning it down would give the
   place to a rival, and so spoil old saves.
-- Should a range that runs backwards be refused? Today `rest 9-7` runs on into next season, as
-  `rest 50-2` does, so a slip of the fingers replaces 51 weeks' plans, and there's no undo.
 
 ## Rules that must always hold
 1. My points are exactly the total of my best 18 results from the last 52 weeks.
@@ -16,6 +14,8 @@
 5. Every draw has one champion, who lost no match, and everyone else in it lost exactly one.
 6. My cash changes only by what the bulletin lists.
 7. I can't see who else has entered until it's too late to change my entry.
+8. A command that's refused changes nothing, in the game or in its save.
+9. A career that an earlier build saved loads as it was, even if I typed something that's now refused.
 
 ## Other rules
 - Every result from the last 52 weeks is eligible, the best 18 count, and no event is compulsory.
@@ -26,6 +26,10 @@
 - A week's number means the next week that has it, so a number that has passed is next season's.
 - A new `enter`, `rest`, `train` or `league` replaces the week's plan. Once a player is on an entry
   list, they have to withdraw first.
+- `rest`, `train` and `league` take a range such as 50-2 only if it has 13 weeks at most, and its
+  second number has been played this season. Otherwise the whole command is refused, and the first
+  such range is named. That comes after a mistake of usage or a finished career, and before being on
+  an entry list. `calendar` takes any range.
 - No choice may be listed twice in one `enter`. `5a!` and `5a` are different choices.
 - A week with no plan, or whose entry is turned down, is spent resting at home, and the fare is paid.
 - A withdrawal moves everyone below it on that list up a place. There are no alternates, so nobody

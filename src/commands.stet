@@ -1,11 +1,18 @@
 // Reads a line that the user typed.
-import ./calendar { Surface, WeekNumber, weeks_in_year }
+import ./calendar { Surface, WeekNumber }
 import ./coaching { Coach }
 import ./entries { Wish }
-import ./orders { Base, Choice, Order }
+import ./orders { Activity, Base, Choice, Order }
 import ./travel { Style }
+import ./week_ranges { WeekRange, weeks_in }
 
-pub type Command = order(Order) | next(weeks: Int) | show(View) | quit
+// `schedule` only becomes an order once its ranges have been checked against the date.
+pub type Command =
+  | order(Order)
+  | schedule(List<WeekRange>, Activity)
+  | next(weeks: Int)
+  | show(View)
+  | quit
 
 pub type View =
   | calendar(List<WeekNumber>)
@@ -59,20 +66,21 @@ fn parse_operands(verb: Verb, words: [Str]) -> Command? {
     :withdraw => :order(:withdraw(try parse_week(try only(words))))
     :rest => {
       (before, base) = split_base(words)
-      :order(:schedule(try parse_weeks(before), :rest(base)))
+      :schedule(try parse_ranges(before), :rest(base))
     }
     :train => {
       (before, base) = split_base(words)
       surface = try Surface.from_name(try before.last())
-      :order(:schedule(try parse_weeks(before[..before.size - 1]), :train(surface, base)))
+      :schedule(try parse_ranges(before[..before.size - 1]), :train(surface, base))
     }
-    :league => :order(:schedule(try parse_weeks(words), :league))
+    :league => :schedule(try parse_ranges(words), :league)
     :coach if words.is_empty() => :show(:coaches)
     :coach => :order(:hire(try Coach.from_name(try only(words))))
     :travel if words.is_empty() => :show(:styles)
     :travel => :order(:travel(try Style.from_name(try only(words))))
     :next => :next(if words.is_empty() { 1 } else { try parse_positive(try only(words)) })
-    :calendar => :show(:calendar(if words.is_empty() { [] } else { try parse_weeks(words) }))
+    :calendar =>
+      :show(:calendar(if words.is_empty() { [] } else { weeks_in(try parse_ranges(words)) }))
     :status => alone(words, :show(:status))
     :history => alone(words, :show(:history))
     :plan => alone(words, :show(:plan))
@@ -110,19 +118,15 @@ fn parse_positive(word: Str) -> Int? {
 
 fn parse_week(word: Str) -> WeekNumber? { WeekNumber.of(try word.to_int()) }
 
-// Each word is a week or a range. A range such as 50-2 runs on into the next season.
-fn parse_weeks(words: [Str]) -> List<WeekNumber>? {
-  var weeks = List<WeekNumber>()
+// Each word is a week or a range.
+fn parse_ranges(words: [Str]) -> List<WeekRange>? {
+  var ranges = List<WeekRange>()
   for word in words {
     (from, to) = word.cut('-')
-    first = try parse_week(from)
-    last = try parse_week(to else from)
-    for week in first..=first + (last - first).floor_mod(weeks_in_year) {
-      weeks.push_unique((week - 1) % weeks_in_year + 1)
-    }
+    ranges.push(WeekRange { first: try parse_week(from), last: try parse_week(to else from) })
   }
 
-  if weeks.is_empty() { none } else { weeks }
+  if ranges.is_empty() { none } else { ranges }
 }
 
 fn parse_choices(words: [Str]) -> List<Choice>? {

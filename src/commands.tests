@@ -1,13 +1,16 @@
+fn range(first: WeekNumber, last: WeekNumber) -> WeekRange { WeekRange { first, last } }
+
 test parse {
   "  "                  => none
   "NEXT"                => :next(1)
   "next 12"             => :next(12)
   "withdraw 52"         => :order(:withdraw(52))
   "travel luxury"       => :order(:travel(:luxury))
-  "train 1-2 clay away" => :order(:schedule([1, 2], :train(:clay, :away)))
+  "train 1-2 clay away" => :schedule([range(1, 2)], :train(:clay, :away))
   "coach nobody"        => :order(:hire(:nobody))
-  "rest 4"              => :order(:schedule([4], :rest(:home)))
-  "rest 51-2, 7 1 away" => :order(:schedule([51, 52, 1, 2, 7], :rest(:away)))
+  "rest 4"              => :schedule([range(4, 4)], :rest(:home))
+  "rest 51-2, 7 1 away" => :schedule([range(51, 2), range(7, 7), range(1, 1)], :rest(:away))
+  "calendar 51-2, 7 1"  => :show(:calendar([51, 52, 1, 2, 7]))
 }
 
 test "an entry lists its choices in order" {

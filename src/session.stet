@@ -1,7 +1,7 @@
 // Answers each line that the user types.
 import unicode
 import ./bulletin
-import ./calendar { WeekNumber, code_of, events_in }
+import ./calendar { WeekNumber, code_of, events_in, weeks_in_year }
 import ./career { Career }
 import ./commands { Mistake, Verb, View }
 import ./defense
@@ -9,10 +9,11 @@ import ./history
 import ./listings
 import ./money { dollars }
 import ./office
-import ./orders { Order, Refusal }
+import ./orders { Activity, Order, Refusal }
 import ./planner
 import ./rulebook
 import ./tour { Tour, deadline_weeks }
+import ./week_ranges { WeekRange, weeks_in }
 import ./words { section }
 
 pub data Reply { text: Text, is_last: Bool = false }
@@ -56,6 +57,7 @@ pub fn respond(edit career: Career, line: Str) -> Reply {
   parsed = commands.parse(line) catch mistake { return Reply { text: mistake_text(mistake) } }
   match parsed else return Reply { text: "" } {
     :order(order) => Reply { text: carry_out(edit career, order) }
+    :schedule(ranges, activity) => Reply { text: schedule(edit career, ranges, activity) }
     :next(weeks) => Reply { text: play_on(edit career, weeks) }
     :show(view) => Reply { text: show(career, view) }
     :quit => Reply { text: "", is_last: true }
@@ -82,6 +84,24 @@ fn show(career: Career, view: View) -> Text {
 fn help() -> Text {
   unicode.format_table(Verb.all.map(verb => ["{verb.usage}", "{verb.purpose}"]), [])
     + "\nWEEKS is like 7 or 7-9. A ! after an event means the main draw only.\n"
+}
+
+fn schedule(edit career: Career, ranges: [WeekRange], activity: Activity) -> Text {
+  // A command only changes anything if each range that goes round the end of the year has at most
+  // 13 weeks, and ends on a week that's been played this season.
+  claim identical(career, old career) or every range in ranges {
+    if range.last < range.first {
+      (53 - range.first) + range.last <= 13 and range.last <= (old career).week().floor_mod(52)
+    }
+  }
+
+  if career.ending() is not none { return "{refusal_text(:career_over)}\n" }
+  if ranges.first_where(range => range.runs_backwards(career.week())) is some(slip) {
+    return "Weeks {slip.first}-{slip.last} run backwards. "
+      + "If you mean it, type {slip.first}-{weeks_in_year} 1-{slip.last}.\n"
+  }
+
+  carry_out(edit career, :schedule(weeks_in(ranges), activity))
 }
 
 fn carry_out(edit career: Career, order: Order) -> Text {

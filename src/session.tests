@@ -2,7 +2,6 @@ import ./coaching { Coach }
 import ./body { Condition }
 import ./calendar { Week }
 import ./helpers { for_each_week, new_career, overworked_career, play_weeks, section_text }
-import ./orders { Activity }
 
 // Returns the reply to the last line.
 fn after(lines: [Str]) -> Text {
