@@ -1,4 +1,4 @@
-import ./helpers { choice, for_each_week, new_career, play_weeks, section_text }
+import ./helpers { choice, for_each_week, injured_career, new_career, play_weeks, section_text }
 import ./money { Line }
 import ./entries { Wish }
 import ./orders { Choice }
@@ -22,6 +22,19 @@ test "the bulletin says which cut was missed, and where the player got in" {
   expect bulletin(career)
     .contains("{career.player().surname().pad_end(10)}Kyoto (Challenger 75, hard)\n          R32: ")
   expect has_missed_cut(career) and entry_news(career).last() == "Week 13 is now free."
+}
+
+test "an entry from before an injury takes its place, with a warning that it won't be played" {
+  var career = injured_career()
+  warning = "Aoki will still be injured, and will be withdrawn with no fine."
+  expect entry_news(career) == [
+    "Accepted for week 6: Launceston (Challenger 125, hard), qualifying, missing the main draw by 8.",
+    warning,
+  ]
+
+  play_weeks(edit career, 1)
+  expect entry_news(career)
+    == ["Accepted for week 7: Lille (Challenger 75, hard), main draw.", warning]
 }
 
 test "the ranking line gives the move, any new best, and the points that have just expired" {

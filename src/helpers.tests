@@ -13,6 +13,14 @@ pub fn play_weeks(edit career: Career, weeks: Int) {
   for _ in 0..weeks { career.obey(:play_week) }
 }
 
+// It's the Monday of week 5, and Aoki, who was hurt in the week just played, is out until week 10.
+pub fn injured_career() -> Career {
+  var career = Career.new(4)
+  career.obey(:enter([choice(3, 4), choice(4, 3), choice(5, 0), choice(6, 1), choice(7, 2)]))
+  play_weeks(edit career, 4)
+  career
+}
+
 // Enters every major, and Monastir in each other week. With no rest, that season has titles, aches,
 // injuries and recoveries, and the ranking moves both ways.
 pub fn overworked_career() -> Career {
