@@ -37,6 +37,19 @@ test "an entry from before an injury takes its place, with a warning that it won
     == ["Accepted for week 7: Lille (Challenger 75, hard), main draw.", warning]
 }
 
+test "over a season, an acceptance has a warning just when its week is shown as injured" {
+  var warnings = 0
+  for_each_week((_, after) => {
+    news = section_text(bulletin(after), "Entries")
+    is_warned = news.ends_with(". Finch will still be injured, and will be withdrawn with no fine.")
+    is_out = words.plan_text(after, after.week() + 1).ends_with("(injured)")
+    expect is_warned == (news.contains("Accepted") and is_out)
+    warnings += Int(is_warned)
+  })
+
+  expect warnings > 0
+}
+
 test "the ranking line gives the move, any new best, and the points that have just expired" {
   var best = 200, all = ""
   for_each_week((before, after) => {

@@ -276,6 +276,28 @@ test "an injury rules out just the weeks that it lasts" {
     == ["rest at home (injured)", "rest at home (injured)", "play club league for a fee"]
 }
 
+// Returns a career in week 1 that has entered Canberra in week 3. The test runs once for each
+// length of ache and of injury.
+fn hurt_after_entering() -> Career {
+  var career = new_career
+  career.obey(:enter([choice(3, 4)]))
+  length = each(1..=8)
+  career.tour.players[career.id].body.condition =
+    each(:aching(:knee, length), :injured(:knee, length))
+  career
+}
+
+test "a player who is accepted goes on to play, or else was warned, and isn't fined" {
+  var career = hurt_after_entering()
+  told = session.respond(edit career, "next").text
+  expect told.contains("Accepted for week 3")
+
+  play_weeks(edit career, 2)
+  has_played = career.result_in(first_week + 2) is not none
+  expect told.contains("will still be injured") == not has_played
+  if not has_played { expect career.account.balance == 3000 - 3 * 350 }
+}
+
 test "a plan is used once, and isn't there again next season" {
   var career = new_career
   career.obey(:schedule([1], :league))
