@@ -1,10 +1,5 @@
 # Notes
 
-## Open questions
-- Should an entry be accepted for a week that an injury already rules out? Today it is. The bulletin
-  says "Accepted", and a week later the player is withdrawn for free. Turning it down would give the
-  place to a rival, and so spoil old saves.
-
 ## Rules that must always hold
 1. My points are exactly the total of my best 18 results from the last 52 weeks.
 2. Nobody with fewer points is ranked above me, and a tie is always settled the same way.
@@ -16,6 +11,8 @@
 7. I can't see who else has entered until it's too late to change my entry.
 8. A command that's refused changes nothing, in the game or in its save.
 9. A career that an earlier build saved loads as it was, even if I typed something that's now refused.
+10. I'm never told that I've been accepted for a week that my injury rules out without being told
+    that too.
 
 ## Other rules
 - Every result from the last 52 weeks is eligible, the best 18 count, and no event is compulsory.
@@ -36,6 +33,9 @@
   who was turned down gets back in, even if a lower-ranked player then moves into the main draw.
 - A withdrawal costs $500 after the deadline, unless the player has an ache or an injury.
 - An injured player rests in place of any other plan, and is taken off that week's list for free.
+- An entry from before an injury still goes to the deadline, and takes its place. If the injury rules
+  that week out, the bulletin says so after "Accepted". Until the player is withdrawn, `list` and
+  `calendar` show the place that they hold.
 - The top quarter of a main draw is seeded, and gets any byes first. Byes count as rounds won.
 - A major's main draw is the best of five sets, and all else the best of three.
 - A coach's signing fee is four weeks' pay, and has to be in hand. A traveling coach doubles fares.

@@ -147,6 +147,11 @@ fn entry_news(career: Career) -> List<Text> {
 
   if accepted is some(event) {
     lines.push("Accepted for week {number_of(week)}: {words.acceptance_text(career, week, event)}.")
+    if career.is_injured_in(week) {
+      lines.push(
+        "{career.player().surname()} will still be injured, and will be withdrawn with no fine."
+      )
+    }
   } else if has_missed_cut(career) {
     lines.push("Week {number_of(week)} is now free.")
   }
