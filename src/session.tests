@@ -1,7 +1,9 @@
 import ./coaching { Coach }
 import ./body { Condition }
 import ./calendar { Week }
-import ./helpers { for_each_week, new_career, overworked_career, play_weeks, section_text }
+import ./helpers {
+  for_each_week, injured_career, new_career, overworked_career, play_weeks, section_text,
+}
 
 // Returns the reply to the last line.
 fn after(lines: [Str]) -> Text {
@@ -79,6 +81,26 @@ test "every range plans just its own weeks, or else runs backwards and changes n
 
 test "the calendar takes any range" {
   expect after(["calendar 52-1 9-7"]) == after(["calendar 52 1 9-52 1-7"])
+}
+
+test "an entry is refused whole for the first week typed that the injury rules out" {
+  var career = injured_career()
+  (plans, journal) = (copy career.plans, copy career.journal)
+  refusals: List<(Str, Str)> = [
+    ("enter 8c", "Aoki will still be injured in week 8."),
+    ("enter 10c 9c 8c", "Aoki will still be injured in week 9."),
+
+    // Any other reason comes first, wherever it's typed.
+    ("enter 8c 6c", "Entries for week 6 have closed."),
+    ("enter 8c 8c", "8c is listed twice."),
+    ("enter 8c 10z", "There's no event 10z."),
+  ]
+
+  for (line, reason) in refusals { expect respond(edit career, line).text == "{reason}\n" }
+  expect career.plans == plans and career.journal == journal
+  expect respond(edit career, "enter 10c").text
+    == "Week 10   entering Alicante (Challenger 75, hard)\n"
+  expect respond(edit career, "enter 4d").text.starts_with("Week 4    Next season: entering")
 }
 
 test "a run of weeks stops before a deadline passes with nothing planned" {
