@@ -127,6 +127,11 @@ pub fn Career.obey(edit self, order: Order) fails Refusal {
   // An order that's refused changes nothing.
   claim if fails { identical(self, old self) }
 
+  // An entry is never taken for a week that an injury rules out.
+  claim if succeeds and order is :enter(choices) {
+    every choice in choices { not @is_injured_in(@week_numbered(choice.week)) }
+  }
+
   claim if succeeds and order == :play_week { @follows_week(old self) }
 
   // No other order issues a statement, or changes the rankings or anyone else's entry.

@@ -276,19 +276,16 @@ test "an injury rules out just the weeks that it lasts" {
     == ["rest at home (injured)", "rest at home (injured)", "play club league for a fee"]
 }
 
-// Returns a career in week 1 that has entered Canberra in week 3. The test runs once for each
-// length of ache and of injury.
-fn hurt_after_entering() -> Career {
-  var career = new_career
-  career.obey(:enter([choice(3, 4)]))
+// The test runs once for each length of ache and of injury.
+fn Career.hurt_each_way(edit self) {
   length = each(1..=8)
-  career.tour.players[career.id].body.condition =
-    each(:aching(:knee, length), :injured(:knee, length))
-  career
+  @tour.players[@id].body.condition = each(:aching(:knee, length), :injured(:knee, length))
 }
 
 test "a player who is accepted goes on to play, or else was warned, and isn't fined" {
-  var career = hurt_after_entering()
+  var career = new_career
+  career.obey(:enter([choice(3, 4)]))
+  career.hurt_each_way()
   told = session.respond(edit career, "next").text
   expect told.contains("Accepted for week 3")
 
@@ -296,6 +293,26 @@ test "a player who is accepted goes on to play, or else was warned, and isn't fi
   has_played = career.result_in(first_week + 2) is not none
   expect told.contains("will still be injured") == not has_played
   if not has_played { expect career.account.balance == 3000 - 3 * 350 }
+}
+
+test "a week can be entered unless the player turns out to be still injured when it comes" {
+  set_time_limit(120s)
+  var career = new_career
+  career.obey(:schedule(List.filled_by(52, at => at + 1), :league))
+  play_weeks(edit career, each(0, 48))  // From week 49, an injury can last into next season.
+  career.hurt_each_way()
+
+  var later = copy career
+  play_weeks(edit later, 1)
+  for _ in 2..=9 {
+    play_weeks(edit later, 1)
+    if events_in(later.week()).is_empty() { continue }
+    number = number_of(later.week())
+    reply = session.respond(edit career, "enter {number}a").text
+    is_out = later.player().body.is_injured()
+    expect (reply == "Finch will still be injured in week {number}.\n") == is_out
+    expect career.wishes_for(later.week()).is_empty() == is_out
+  }
 }
 
 test "a plan is used once, and isn't there again next season" {
