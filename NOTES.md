@@ -33,6 +33,8 @@
   who was turned down gets back in, even if a lower-ranked player then moves into the main draw.
 - A withdrawal costs $500 after the deadline, unless the player has an ache or an injury.
 - An injured player rests in place of any other plan, and is taken off that week's list for free.
+- A new `enter` is refused whole if it names a week that an injury rules out, and the first such week
+  typed is given. Any other reason to refuse it comes first. An ache rules nothing out.
 - An entry from before an injury still goes to the deadline, and takes its place. If the injury rules
   that week out, the bulletin says so after "Accepted". Until the player is withdrawn, `list` and
   `calendar` show the place that they hold.

@@ -123,12 +123,14 @@ pub fn Career.wishes_for(self, week: Week) -> List<Wish> {
   if @plans.get(week) is some(:enter(wishes)) { wishes } else { [] }
 }
 
-pub fn Career.obey(edit self, order: Order) fails Refusal {
+// `is_replay` is for an order from a save. Earlier builds let an injured player enter, and such an
+// entry took a place on its list, so it has to take it again.
+pub fn Career.obey(edit self, order: Order, is_replay: Bool = false) fails Refusal {
   // An order that's refused changes nothing.
   claim if fails { identical(self, old self) }
 
-  // An entry is never taken for a week that an injury rules out.
-  claim if succeeds and order is :enter(choices) {
+  // A new entry is never taken for a week that an injury rules out.
+  claim if succeeds and not is_replay and order is :enter(choices) {
     every choice in choices { not @is_injured_in(@week_numbered(choice.week)) }
   }
 
@@ -141,7 +143,7 @@ pub fn Career.obey(edit self, order: Order) fails Refusal {
 
   if @ending() is not none { fail Refusal.career_over }
   match order {
-    :enter(choices) => @enter(choices)
+    :enter(choices) => @enter(choices, is_replay)
     :withdraw(number) => @withdraw(number)
     :schedule(numbers, activity) => @schedule(numbers, activity)
     :travel(style) => @style = style
@@ -176,7 +178,7 @@ spec fn Career.follows_week(self, before: Career) -> Bool {
 }
 
 // Replaces the plans for each week that the choices name.
-fn Career.enter(edit self, choices: [Choice]) {
+fn Career.enter(edit self, choices: [Choice], is_replay: Bool) {
   // No choice may be listed twice.
   claim if succeeds { choices.all_distinct(choice => choice) }
 
@@ -194,6 +196,10 @@ fn Career.enter(edit self, choices: [Choice]) {
     if listed.has(choice.wish) { fail Refusal.listed_twice(choice) }
     listed.push(choice.wish)
   }
+
+  // This comes last, so that any other reason is given first.
+  ruled_out = choices.first_where(choice => @is_injured_in(@week_numbered(choice.week)))
+  if not is_replay and ruled_out is some(choice) { fail Refusal.still_injured(choice.week) }
 
   for week, listed in wishes { @plans[week] = :enter(listed) }
 }

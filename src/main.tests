@@ -65,6 +65,16 @@ test "an earlier build's backward ranges and injured entries load as they were" 
   })
 }
 
+test "a refused command leaves the save as it was" with scenarios {
+  set_time_limit(120s)
+  with_game(() => {
+    write_file("career", earlier_slips)
+    game = run_command("career", input: "rest 12 9-7\nenter 11c 9a\n")
+    expect game.stdout.ends_with("type 9-52 1-7.\nAoki will still be injured in week 9.\n")
+    expect read_file_bytes("career") == earlier_slips
+  })
+}
+
 test "a file that isn't a career is left alone" with scenarios {
   with_game(() => {
     expect run_command("notes", input: "next\n")

@@ -25,6 +25,7 @@ pub type Refusal =
   | no_such_event(Choice)
   | listed_twice(Choice)
   | entries_closed(WeekNumber)
+  | still_injured(WeekNumber)
   | already_accepted(WeekNumber)
   | not_entered(WeekNumber)
   | cannot_afford(Coach)

@@ -254,8 +254,9 @@ test "for a closed week, the calendar has the place that's held, or that enterin
     week = deadline.week() + 2
     var won = List<Text>()
     for event in 0..events_in(week).size {
+      // As a replay, this also stands for an entry that was made before an injury.
       var career = copy deadline
-      career.obey(:enter([choice(number_of(week), event)]))
+      career.obey(:enter([choice(number_of(week), event)]), is_replay: true)
       career.obey(:play_week)
       won.push(place_held(career, week))
 

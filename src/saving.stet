@@ -35,7 +35,7 @@ pub fn SaveFile.load(self, seed: u64?) -> Career? {
 
   var career = Career.new(saved.seed)
   for order in saved.orders {
-    career.obey(order) catch _ { fail Problem.different_rules }
+    career.obey(order, is_replay: true) catch _ { fail Problem.different_rules }
   }
 
   if career.points() != saved.points or career.account.balance != saved.cash {

@@ -95,7 +95,7 @@ fn schedule(edit career: Career, ranges: [WeekRange], activity: Activity) -> Tex
     }
   }
 
-  if career.ending() is not none { return "{refusal_text(:career_over)}\n" }
+  if career.ending() is not none { return "{refusal_text(career, :career_over)}\n" }
   if ranges.first_where(range => range.runs_backwards(career.week())) is some(slip) {
     return "Weeks {slip.first}-{slip.last} run backwards. "
       + "If you mean it, type {slip.first}-{weeks_in_year} 1-{slip.last}.\n"
@@ -106,7 +106,7 @@ fn schedule(edit career: Career, ranges: [WeekRange], activity: Activity) -> Tex
 
 fn carry_out(edit career: Career, order: Order) -> Text {
   cash_before = career.account.balance
-  career.obey(order) catch refusal { return refusal_text(refusal) + "\n" }
+  career.obey(order) catch refusal { return refusal_text(career, refusal) + "\n" }
   confirmation = match order {
     :enter(choices) => plans_text(career, Set.of(choices.map(choice => choice.week)).keys())
     :withdraw(week) => plans_text(career, [week])
@@ -137,7 +137,7 @@ fn plans_text(career: Career, numbers: [WeekNumber]) -> Text {
 }
 
 fn play_on(edit career: Career, weeks: Int) -> Text {
-  if career.ending() is not none { return "{refusal_text(:career_over)}\n" }
+  if career.ending() is not none { return "{refusal_text(career, :career_over)}\n" }
 
   var text = ""
   for week in 1..=weeks {
@@ -183,11 +183,12 @@ fn mistake_text(mistake: Mistake) -> Text {
   }
 }
 
-fn refusal_text(refusal: Refusal) -> Text {
+fn refusal_text(career: Career, refusal: Refusal) -> Text {
   match refusal {
     :no_such_event(choice) => "There's no event {code_of(choice.week - 1, choice.wish.event)}."
     :listed_twice(choice) => "{code_of(choice.week - 1, choice.wish.event)} is listed twice."
     :entries_closed(week) => "Entries for week {week} have closed."
+    :still_injured(week) => "{career.player().surname()} will still be injured in week {week}."
     :already_accepted(week) => "You're on an entry list in week {week}. Type withdraw {week} first."
     :cannot_afford(coach) =>
       "It takes {dollars(coach.signing_fee())} in hand to sign {coach.title}."
