@@ -55,8 +55,11 @@ Each proof is about what the game works out. That a screen prints it correctly i
 - **Hidden entries.** A week that can still be entered has no list yet, its cuts only change when
   its entries close, and no reply plays a copy of the tour ahead to find out. That `calendar` picks
   the right week's cuts is only tested.
-- **Orders.** An order that's refused changes nothing. An entry that lists a choice twice is never
-  taken. Which other orders are refused is only tested.
+- **Orders.** An order that's refused changes nothing. An entry is never taken if it lists a choice
+  twice, or if it's new and names a week that your injury rules out. A range such as `rest 50-2`
+  changes nothing unless it has 13 weeks at most, and its second week has been played this season.
+  Reading the ranges, which weeks an injury rules out, the other refusals, and that a good order is
+  taken are only tested.
 - **Injuries.** A week's end only injures a player who already had an ache, and played that week.
   Working out who played is only tested.
 
@@ -64,7 +67,9 @@ Each proof is about what the game works out. That a screen prints it correctly i
 The rest is only tested: the calendar, forecasts, coaching, travel, fatigue, when `next` stops, how a
 career ends, and saving. The bulletin, `history` and the calendar's cuts are checked in every week
 of one season that has titles and injuries, against figures that the tests work out for themselves.
-The cash in `plan` is checked by playing the plans out, and an earlier build's save has to load.
+The cash in `plan` is checked by playing the plans out, and so is the bulletin's warning that an
+injury rules out a week that you've been accepted for. Saves from earlier builds have to load, even
+with orders that are now refused, and a refused command has to leave the save as it was.
 One script plays all ten seasons through the built program.
 
 The proofs don't rule out a crash. Indexes and arithmetic that aren't proved safe are checked at run

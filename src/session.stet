@@ -54,6 +54,9 @@ pub fn respond(edit career: Career, line: Str) -> Reply {
   // No reply can learn who will enter by playing ahead on a copy of the tour.
   claim Tour.play_week.calls.size == career.week() - (old career).week()
 
+  // Nothing that's typed is let off a rule, as an order from a save is.
+  claim before Career.obey(_, _, is_replay) { not is_replay }
+
   parsed = commands.parse(line) catch mistake { return Reply { text: mistake_text(mistake) } }
   match parsed else return Reply { text: "" } {
     :order(order) => Reply { text: carry_out(edit career, order) }
