@@ -1,5 +1,9 @@
 # Notes
 
+## Open questions
+- Should `next N` stop at a goal's deadline if an injury rules out the goal's week? It doesn't, since
+  `enter` would be refused. It only stops for "You haven't entered it yet."
+
 ## Rules that must always hold
 1. My points are exactly the total of my best 18 results from the last 52 weeks.
 2. Nobody with fewer points is ranked above me, and a tie is always settled the same way.
@@ -13,6 +17,9 @@
 9. A career that an earlier build saved loads as it was, even if I typed something that's now refused.
 10. I'm never told that I've been accepted for a week that my injury rules out without being told
     that too.
+11. If I finish as `worth` or `goal` supposed, from the same draw and with no other new points, my
+    points turn out just as it said.
+12. Neither `worth` nor `goal` changes any result, entry or cash.
 
 ## Other rules
 - Every result from the last 52 weeks is eligible, the best 18 count, and no event is compulsory.
@@ -45,8 +52,24 @@
   `plan` counts each week's fee on the points that will be left by then, if no more are won.
 - Until a week's entries close, `plan` guesses between the main draw and qualifying from last year's
   cut and today's ranking. A first choice with a `!` always counts as the main draw.
-- `next N` stops early at a new ache or injury, a week whose every choice was turned down, an
-  overdraft, a season's end, or a deadline with nothing planned.
+- `worth` takes any event, closed or not. Its rows start in the main draw after a `!`, or if
+  `calendar` says "direct". Otherwise they start in qualifying, and the main draw's rounds include
+  the qualifier's bonus. Rank puts that Monday's record among the others' of today, with tie-breaks.
+- There's one goal at a time. It's saved, and enters nothing. It's refused as `enter` would be, except
+  for an injury. A finished career refuses `goal none` too, but still shows `goal` and `worth`.
+- A goal's cut is `calendar`'s. A cut of 121st takes one point more than the 121st best of the other
+  players has today, and one of "any" or 500th means that everyone got in. What's left is the total
+  on the deadline's Monday, if no more is won.
+- If that's too few, a goal counts the tournaments that `plan` shows before the deadline's week, each
+  from the draw that `plan` supposes. "Enough alone" has each one's lowest finish that would do, even
+  in qualifying. "Enough together" needs two or more, and has the lowest finish from R32 up.
+- A goal ends by saying that an injury rules out its week, or else that it hasn't been entered. Any
+  of that week's choices counts as entering it, with or without a `!`.
+- Each bulletin shows the goal. As its entries close, it gives only the verdict, which follows
+  `calendar`'s You column whether or not the player entered or is fit, and the goal is dropped.
+- `next N` stops early at a season's end, with its review and no other reason. Otherwise it stops for
+  the first of: a new ache or injury, a week whose every choice was turned down, an overdraft, the
+  deadline of a goal that says it hasn't been entered, and a deadline with nothing planned.
 - The player retires at 34. The career ends sooner if a week ends more than $4,000 overdrawn.
 - In the last season, weeks after the retirement can still be planned, though they're never played.
 - Rivals retire at 34 and lose their points, and 18-year-olds replace them.
