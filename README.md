@@ -27,6 +27,9 @@ coach, trains for two weeks and goes to Australia:
 place in the main draw. Each week's bulletin has your matches, ranking, aches and cash, and the
 points that are about to expire.
 
+`worth 5a` shows what each finish in an event would pay, and what it would do to your points and
+your ranking. `worth 5a!` starts from the main draw, even if you'd expect to have to qualify.
+
 ## What's proved
 Each proof is about what the game works out. That a screen prints it correctly is only tested.
 

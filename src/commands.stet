@@ -18,6 +18,7 @@ pub type View =
   | calendar(List<WeekNumber>)
   | plan
   | points
+  | worth(Choice)
   | rankings(Int?)
   | entry_list(Choice)
   | coaches
@@ -41,6 +42,7 @@ pub table Verb | usage: Str                   | purpose: Str {
   status       | "status"                     | "your player's game, body and money"
   plan         | "plan"                       | "your plans, and what they will cost"
   points       | "points"                     | "your results, and when each expires"
+  worth        | "worth EVENT"                | "what each round would do to your ranking"
   history      | "history"                    | "your seasons and titles so far"
   rankings     | "rankings [RANK]"            | "the players around you, or around a rank"
   list         | "list EVENT"                 | "who has entered, once the deadline has passed"
@@ -85,6 +87,7 @@ fn parse_operands(verb: Verb, words: [Str]) -> Command? {
     :history => alone(words, :show(:history))
     :plan => alone(words, :show(:plan))
     :points => alone(words, :show(:points))
+    :worth => :show(:worth(try parse_choice(try only(words))))
     :rankings =>
       :show(:rankings(if words.is_empty() { none } else { try parse_positive(try only(words)) }))
     :list => :show(:entry_list(try parse_choice(try only(words))))

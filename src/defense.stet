@@ -20,8 +20,8 @@ fn standing_after(career: Career, week: Week) -> Standing {
   ranking.standing(career.id, career.results(), week + 1)
 }
 
-// Returns where that line would be among the other players' lines of today.
-fn rank_with(career: Career, own: Standing) -> Int {
+// Returns where a line of the player's would be among the other players' lines of today.
+pub fn rank_with(career: Career, own: Standing) -> Int {
   1 + career.tour.rankings.lines.count(line => line.player != career.id and is_ahead(line, own))
 }
 

@@ -3,6 +3,7 @@ import ./calendar { events_in }
 import ./career { Career }
 import ./entries { Wish }
 import ./orders { Choice, Order }
+import ./session
 
 // Every test starts from a copy of this, since simulating its first two seasons takes a while.
 pub const new_career: Career = Career.new(1)
@@ -11,6 +12,13 @@ pub fn choice(week: Int, event: Size) -> Choice { Choice { week, wish: Wish { ev
 
 pub fn play_weeks(edit career: Career, weeks: Int) {
   for _ in 0..weeks { career.obey(:play_week) }
+}
+
+// Types the lines into a copy of a career, and returns the reply to the last.
+pub fn reply_to(start: Career, lines: [Str]) -> Text {
+  var career = copy start, reply = ""
+  for line in lines { reply = session.respond(edit career, line).text }
+  reply
 }
 
 // It's the Monday of week 5, and Aoki, who was hurt in the week just played, is out until week 10.

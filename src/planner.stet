@@ -74,7 +74,7 @@ pub fn cut_text(rank: Int?) -> Text {
   if rank is some(last) { "{last}" } else { "any" }
 }
 
-type Prospect = direct | qualify | out
+pub type Prospect = direct | qualify | out
 
 fn prospect(cut: Cut, rank: Int) -> Prospect {
   if rank <= (cut.direct else rank) { return :direct }
@@ -82,7 +82,7 @@ fn prospect(cut: Cut, rank: Int) -> Prospect {
 }
 
 // Returns the place that the player holds in an event, or else the one that their ranking is worth.
-fn prospect_in(career: Career, week: Week, event: Size) -> Prospect {
+pub fn prospect_in(career: Career, week: Week, event: Size) -> Prospect {
   if career.accepted_in(week) == event {
     return if career.places_off_main_draw(week, event) == 0 { :direct } else { :qualify }
   }

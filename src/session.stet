@@ -15,6 +15,7 @@ import ./rulebook
 import ./tour { Tour, deadline_weeks }
 import ./week_ranges { WeekRange, weeks_in }
 import ./words { section }
+import ./worth
 
 pub data Reply { text: Text, is_last: Bool = false }
 
@@ -72,6 +73,7 @@ fn show(career: Career, view: View) -> Text {
     :calendar(weeks) => planner.calendar_page(career, weeks)
     :plan => planner.plan_page(career)
     :points => defense.points_table(career)
+    :worth(event) => worth.worth_page(career, event)
     :rankings(around) => listings.rankings_page(career, around)
     :entry_list(event) => listings.entry_list_page(career, event)
     :results(event) => listings.results_page(career, event)

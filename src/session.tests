@@ -2,15 +2,11 @@ import ./coaching { Coach }
 import ./body { Condition }
 import ./calendar { Week }
 import ./helpers {
-  for_each_week, injured_career, new_career, overworked_career, play_weeks, section_text,
+  for_each_week, injured_career, new_career, overworked_career, play_weeks, reply_to, section_text,
 }
 
 // Returns the reply to the last line.
-fn after(lines: [Str]) -> Text {
-  var career = new_career, reply = ""
-  for line in lines { reply = respond(edit career, line).text }
-  reply
-}
+fn after(lines: [Str]) -> Text { reply_to(new_career, lines) }
 
 test "an order is confirmed, or refused with its reason" {
   expect after(["enter 5a! 5d"]).words().list().join(" ")

@@ -81,7 +81,7 @@ pub table first_round(tier: Tier) -> Stage {
 }
 
 // The rounds that a tier has, from the first of qualifying to the title.
-fn Tier.stages(self) -> List<Stage> {
+pub fn Tier.stages(self) -> List<Stage> {
   Stage.all.reversed().filter(stage => match stage {
     :qualifying_1 | :qualifying_2 => true
     :qualifying_3 => self == :major
