@@ -30,6 +30,9 @@ points that are about to expire.
 `worth 5a` shows what each finish in an event would pay, and what it would do to your points and
 your ranking. `worth 5a!` starts from the main draw, even if you'd expect to have to qualify.
 
+`goal 22a!` aims for that event's main draw, and `goal 22a` for any place in it. A goal enters
+nothing. `goal` shows it, and `goal none` drops it.
+
 ## What's proved
 Each proof is about what the game works out. That a screen prints it correctly is only tested.
 

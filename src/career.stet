@@ -27,6 +27,12 @@ pub type Plan = enter(List<Wish>) | off(Activity)
 // What the player does in a week, once the entry lists and any injury have had their say.
 pub type Engagement = tournament(event: Size) | off(Activity)
 
+// A cut that the user is aiming for. It enters nothing.
+pub data Goal { week: Week, wish: Wish }
+
+// Returns the week on whose Monday the entries close.
+pub fn Goal.deadline(self) -> Week { @week - deadline_weeks }
+
 // What happened in the week just played, and how things stood before it.
 pub data Report {
   week: Week,
@@ -56,6 +62,7 @@ pub type Career {
   pub readonly style: Style = :budget,
   pub readonly coach: Coach = :nobody,
   pub readonly plans: Map<Week, Plan> = Map(),
+  pub readonly goal: Goal? = none,
   pub readonly report: Report? = none,
   pub readonly best_rank: Int = starting_rank,
   pub readonly season_ends: List<SeasonEnd> = [],
@@ -149,6 +156,8 @@ pub fn Career.obey(edit self, order: Order, is_replay: Bool = false) fails Refus
     :travel(style) => @style = style
     :hire(coach) => @hire(coach)
     :play_week => @play_week()
+    :set_goal(choice) => @goal = Goal { week: @open_week_of(choice), wish: choice.wish }
+    :drop_goal => @goal = none
   }
 
   @journal.push(order)
@@ -177,6 +186,14 @@ spec fn Career.follows_week(self, before: Career) -> Bool {
     and played.extends(@id, before.results(), @results())
 }
 
+// Returns a choice's week, or fails unless its event exists and is still taking entries.
+fn Career.open_week_of(self, choice: Choice) -> Week {
+  week = @week_numbered(choice.week)
+  if choice.wish.event >= events_in(week).size { fail Refusal.no_such_event(choice) }
+  if not @is_open(week) { fail Refusal.entries_closed(choice.week) }
+  week
+}
+
 // Replaces the plans for each week that the choices name.
 fn Career.enter(edit self, choices: [Choice], is_replay: Bool) {
   // No choice may be listed twice.
@@ -189,9 +206,7 @@ fn Career.enter(edit self, choices: [Choice], is_replay: Bool) {
       wishes.get(@week_numbered(each.week)) is some(earlier) and earlier.has(each.wish)
     }
 
-    week = @week_numbered(choice.week)
-    if choice.wish.event >= events_in(week).size { fail Refusal.no_such_event(choice) }
-    if not @is_open(week) { fail Refusal.entries_closed(choice.week) }
+    week = @open_week_of(choice)
     edit listed = wishes.get_or_insert(week, [])
     if listed.has(choice.wish) { fail Refusal.listed_twice(choice) }
     listed.push(choice.wish)
@@ -311,6 +326,7 @@ fn Career.play_week(edit self) {
   points_before = @points()
   condition_before = @player().body.condition
   next_event = @accepted_in(week + 1)
+  if @goal?.deadline() == week { @goal = none }
 
   itinerary = @itinerary(week, @location)
   @location = itinerary.location

@@ -19,6 +19,7 @@ pub type View =
   | plan
   | points
   | worth(Choice)
+  | goal
   | rankings(Int?)
   | entry_list(Choice)
   | coaches
@@ -43,6 +44,7 @@ pub table Verb | usage: Str                   | purpose: Str {
   plan         | "plan"                       | "your plans, and what they will cost"
   points       | "points"                     | "your results, and when each expires"
   worth        | "worth EVENT"                | "what each round would do to your ranking"
+  goal         | "goal [EVENT|none]"          | "aim for an event's cut, or see what it takes"
   history      | "history"                    | "your seasons and titles so far"
   rankings     | "rankings [RANK]"            | "the players around you, or around a rank"
   list         | "list EVENT"                 | "who has entered, once the deadline has passed"
@@ -88,6 +90,9 @@ fn parse_operands(verb: Verb, words: [Str]) -> Command? {
     :plan => alone(words, :show(:plan))
     :points => alone(words, :show(:points))
     :worth => :show(:worth(try parse_choice(try only(words))))
+    :goal if words.is_empty() => :show(:goal)
+    :goal if only(words) == "none" => :order(:drop_goal)
+    :goal => :order(:set_goal(try parse_choice(try only(words))))
     :rankings =>
       :show(:rankings(if words.is_empty() { none } else { try parse_positive(try only(words)) }))
     :list => :show(:entry_list(try parse_choice(try only(words))))

@@ -34,6 +34,16 @@ test "a resumed career goes on just as if it had never stopped" with scenarios {
   })
 }
 
+test "a goal is saved with the career, and so is dropping it" with scenarios {
+  set_time_limit(120s)
+  with_game(() => {
+    expect run_command("career --seed 1", input: "goal 5a\ngoal 22a!\nnext\n").exit_code == 0
+    expect run_command("career", input: "goal\ngoal none\n").stdout
+      .contains("the main draw at Paris")
+    expect run_command("career", input: "goal\n").stdout.ends_with("You have no goal.\n")
+  })
+}
+
 // An earlier build saved this, after ten weeks that have every kind of order.
 const earlier_save: [u8] = embed "golden/career"
 

@@ -20,6 +20,8 @@ pub type Order =
   | travel(Style)
   | hire(Coach)
   | play_week
+  | set_goal(Choice)
+  | drop_goal
 
 pub type Refusal =
   | no_such_event(Choice)

@@ -5,6 +5,7 @@ import ./calendar { WeekNumber, code_of, events_in, weeks_in_year }
 import ./career { Career }
 import ./commands { Mistake, Verb, View }
 import ./defense
+import ./goals
 import ./history
 import ./listings
 import ./money { dollars }
@@ -74,6 +75,7 @@ fn show(career: Career, view: View) -> Text {
     :plan => planner.plan_page(career)
     :points => defense.points_table(career)
     :worth(event) => worth.worth_page(career, event)
+    :goal => goals.goal_page(career)
     :rankings(around) => listings.rankings_page(career, around)
     :entry_list(event) => listings.entry_list_page(career, event)
     :results(event) => listings.results_page(career, event)
@@ -119,6 +121,7 @@ fn carry_out(edit career: Career, order: Order) -> Text {
     :travel(style) => "From now on you travel {style.name}.\n"
     :hire(coach) => "{career.player().surname()} now has {coach.title}.\n"
     :play_week => bulletin.bulletin(career)
+    :set_goal(_) | :drop_goal => goals.goal_page(career)
   }
 
   paid = cash_before - career.account.balance
@@ -193,7 +196,7 @@ fn refusal_text(career: Career, refusal: Refusal) -> Text {
     :no_such_event(choice) => "There's no event {code_of(choice.week - 1, choice.wish.event)}."
     :listed_twice(choice) => "{code_of(choice.week - 1, choice.wish.event)} is listed twice."
     :entries_closed(week) => "Entries for week {week} have closed."
-    :still_injured(week) => "{career.player().surname()} will still be injured in week {week}."
+    :still_injured(week) => words.still_injured(career, week)
     :already_accepted(week) => "You're on an entry list in week {week}. Type withdraw {week} first."
     :cannot_afford(coach) =>
       "It takes {dollars(coach.signing_fee())} in hand to sign {coach.title}."

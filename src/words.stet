@@ -1,7 +1,7 @@
 // Phrases that several screens share.
 import unicode/wrapping
 import ./body { Body }
-import ./calendar { Week, code_of, events_in, number_of, weeks_in_year }
+import ./calendar { Week, WeekNumber, code_of, events_in, number_of, weeks_in_year }
 import ./career { Career, first_week }
 import ./entries { Wish }
 import ./orders { Activity }
@@ -97,6 +97,10 @@ pub fn body_text(body: Body) -> Text {
   }
 
   "{fatigue_word(body.fatigue)} (fatigue {body.fatigue} of 100). {condition}"
+}
+
+pub fn still_injured(career: Career, number: WeekNumber) -> Text {
+  "{career.player().surname()} will still be injured in week {number}."
 }
 
 // Says where the player stands on the list that has accepted them.
