@@ -1,7 +1,9 @@
 // What it would take to make the cut that the user is aiming for.
 import ./calendar { code_of, events_in, number_of }
 import ./career { Career, Goal }
-import ./words { section }
+import ./planner
+import ./words { ordinal, section }
+import ./worth { standing_with }
 
 pub fn goal_page(career: Career) -> Text {
   goal = career.goal else return "You have no goal.\n"
@@ -14,6 +16,7 @@ fn progress(career: Career, goal: Goal) -> List<Text> {
     "Aiming for {aim_text(goal)} ({code_of(goal.week, goal.wish.event)}). Entries close in {deadline}.",
   ]
 
+  lines.append(cut_lines(career, goal))
   if career.is_injured_in(goal.week) {
     lines.push(words.still_injured(career, number_of(goal.week)))
   } else if not is_entered(career, goal) {
@@ -31,4 +34,23 @@ fn aim_text(goal: Goal) -> Text {
 
 fn is_entered(career: Career, goal: Goal) -> Bool {
   career.wishes_for(goal.week).any(wish => wish.event == goal.wish.event)
+}
+
+fn cut_lines(career: Career, goal: Goal) -> List<Text> {
+  target = target_of(career, goal) else return ["Everyone got in last year."]
+  left = standing_with(career, [], goal.deadline()).points
+  figures = "Last year's cut was {ordinal(target.rank)}, which takes {target.points} today. "
+    + "You'll have {left} left"
+  if left >= target.points { return ["{figures}, which is enough."] }
+  ["{figures}, or {target.points - left} too few."]
+}
+
+// Last year's cut, and the points that it takes today.
+data Target { rank: Int, points: Int }
+
+// Returns none if any ranking would have done.
+fn target_of(career: Career, goal: Goal) -> Target? {
+  cut = planner.latest_cut(career, goal.week, goal.wish.event)
+  rank = try if goal.wish.direct_only { cut.direct } else { cut.qualifying }
+  Target { rank, points: try career.tour.rankings.points_to_reach(rank, career.id) }
 }

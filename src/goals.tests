@@ -1,4 +1,5 @@
-import ./helpers { injured_career, new_career, reply_to, section_text }
+import ./entries { Wish }
+import ./helpers { for_each_week, injured_career, new_career, reply_to, section_text }
 import ./session
 
 // Returns the Goal section of the reply to the last line.
@@ -70,4 +71,80 @@ test "an injury doesn't refuse a goal, but has the last word if it rules out the
   expect goal_after(career, ["goal 9a"]).ends_with(". Aoki will still be injured in week 9.")
   expect not goal_after(career, ["goal 9a"]).contains("entered")
   expect goal_after(career, ["goal 10a"]).ends_with(". You haven't entered it yet.")
+}
+
+test "a goal says what last year's cut takes today, and what will be left at the deadline" {
+  expect reply_to(new_career, ["goal 22a"]) == """
+    Goal      Aiming for a place at Paris (22a). Entries close in week 20.
+              Last year's cut was 264th, which takes 131 today. You'll have 143
+              left, which is enough.
+              You haven't entered it yet.
+
+    """
+  expect goal_after(new_career, ["goal 22a!"]).contains(
+    "Last year's cut was 121st, which takes 368 today. You'll have 143 left, or 225 too few."
+  )
+
+  // Week 3's 13 points are still there on its Monday.
+  expect goal_after(new_career, ["goal 5a"]).contains("takes 158 today. You'll have 206 left")
+  expect goal_after(new_career, ["league 1-8", "next 3", "goal 3a!"])
+    .contains("which takes 368 today. You'll have 0 left, or 368 too few.")
+  expect goal_after(new_career, ["goal 3g"])
+    .ends_with("in week 1. Everyone got in last year. You haven't entered it yet.")
+}
+
+// Every goal that could be set today.
+fn open_goals(career: Career) -> List<Goal> {
+  var goals = List<Goal>()
+  for week in career.week() + 2..career.week() + 52 {
+    for event in 0..events_in(week).size {
+      for direct_only in [false, true] {
+        goals.push(Goal { week, wish: Wish { event, direct_only } })
+      }
+    }
+  }
+
+  goals
+}
+
+// Adds up the best 18 of these new points and the results that are left on a Monday.
+fn plain_total(career: Career, monday: Int, new: [Int]) -> Int {
+  kept = career.results().filter(result => monday - result.week <= 52)
+  (kept.map(result => Int(result.points)) + new).sorted().last_items(18).sum()
+}
+
+test "every goal of a season has its own cut, and says enough from the very point that it takes" {
+  set_time_limit(120s)
+  var gaps = Set<Int>(), cuts = Set<Int?>()
+  for_each_week((_, career) => {
+    others = career.tour.rankings.lines.filter(line => line.player != career.id)
+    for goal in open_goals(career) {
+      both = career.tour.latest_cut(goal.week, goal.wish.event) else panic("it has been played")
+      cut = if goal.wish.direct_only { both.direct } else { both.qualifying }
+      cuts.add(cut)
+      lines = cut_lines(career, goal)
+      rank = cut else 500
+      if rank == 500 {
+        expect lines == ["Everyone got in last year."]
+        continue
+      }
+
+      (takes, left) = (others[rank - 1].points + 1, plain_total(career, goal.week - 2, []))
+      ending = if left < takes { "or {takes - left} too few" } else { "which is enough" }
+      expect lines[0]
+        == "Last year's cut was {ordinal(rank)}, which takes {takes} today. You'll have {left} left, {ending}."
+      gaps.add(takes - left)
+    }
+  })
+
+  expect gaps.has(0) and gaps.has(1)
+  expect cuts.has(none) and cuts.has(499)
+}
+
+test "a cut of 500th let everyone in" {
+  career = injured_career()
+  expect reply_to(career, ["calendar 19"]).contains("439 / 500")
+  expect goal_after(career, ["goal 19d"])
+    .contains("week 17. Everyone got in last year. You haven't")
+  expect goal_after(career, ["goal 19d!"]).contains("Last year's cut was 439th")
 }

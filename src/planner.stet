@@ -91,7 +91,7 @@ pub fn prospect_in(career: Career, week: Week, event: Size) -> Prospect {
   prospect(latest_cut(career, week, event), rank)
 }
 
-fn latest_cut(career: Career, week: Week, event: Size) -> Cut {
+pub fn latest_cut(career: Career, week: Week, event: Size) -> Cut {
   career.tour.latest_cut(week, event) else panic("every event was played last year")
 }
 

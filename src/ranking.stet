@@ -140,3 +140,10 @@ pub fn Rankings.points_of(self, player: PlayerId) -> Int {
 
   @lines[@rank_of(player) - 1].points
 }
+
+// Returns the fewest points that would rank a player this high whichever way a tie went, or none if
+// it's the last place.
+pub fn Rankings.points_to_reach(self, place: Int, player: PlayerId) -> Int? {
+  others = @lines.filter(line => line.player != player)
+  (try others.get(place - 1)).points + 1
+}

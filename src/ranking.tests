@@ -47,3 +47,9 @@ test "playing one more tournament never costs points" (points: List<u16>, extra:
   results = (points + points + points).map(each => earned(5, each))
   expect points_on(9, results + [earned(6, extra)]) >= points_on(9, results)
 }
+
+test "a place takes one point more than the rival who would hold it, and the last takes none" {
+  var rankings = Rankings.new(5)
+  rankings.advance([earned(0, 50), earned(0, 40), earned(0, 30), earned(0, 30), none], [])
+  expect [1, 2, 3, 4, 5].map(place => rankings.points_to_reach(place, 1)) == [51, 31, 31, 1, none]
+}
