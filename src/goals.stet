@@ -2,8 +2,13 @@
 import ./calendar { code_of, events_in, number_of }
 import ./career { Career, Goal }
 import ./planner
+import ./ranking { Result }
+import ./tiers { Stage }
 import ./words { ordinal, section }
-import ./worth { standing_with }
+import ./worth { Start, standing_with }
+
+// The finishes that every main draw has, the lowest first.
+const common_finishes: List<Stage> = [:last_32, :last_16, :quarterfinal, :semifinal, :final, :title]
 
 pub fn goal_page(career: Career) -> Text {
   goal = career.goal else return "You have no goal.\n"
@@ -42,7 +47,7 @@ fn cut_lines(career: Career, goal: Goal) -> List<Text> {
   figures = "Last year's cut was {ordinal(target.rank)}, which takes {target.points} today. "
     + "You'll have {left} left"
   if left >= target.points { return ["{figures}, which is enough."] }
-  ["{figures}, or {target.points - left} too few."]
+  ["{figures}, or {target.points - left} too few."] + ways_to_make_up(career, goal, target.points)
 }
 
 // Last year's cut, and the points that it takes today.
@@ -53,4 +58,40 @@ fn target_of(career: Career, goal: Goal) -> Target? {
   cut = planner.latest_cut(career, goal.week, goal.wish.event)
   rank = try if goal.wish.direct_only { cut.direct } else { cut.qualifying }
   Target { rank, points: try career.tour.rankings.points_to_reach(rank, career.id) }
+}
+
+// Returns the tournaments in the plan whose points would arrive in time.
+fn planned_starts(career: Career, goal: Goal) -> List<Start> {
+  var starts = List<Start>()
+  for week in career.week()..goal.deadline() {
+    :tournament(event) = career.engagement(week) else continue
+    starts.push(Start { week, event, is_direct: planner.is_planned_direct(career, week, event) })
+  }
+
+  starts
+}
+
+fn is_enough(career: Career, goal: Goal, supposed: [Result], needed: Int) -> Bool {
+  standing_with(career, supposed, goal.deadline()).points >= needed
+}
+
+fn ways_to_make_up(career: Career, goal: Goal, needed: Int) -> List<Text> {
+  starts = planned_starts(career, goal)
+  alone = starts.filter_map(start => {
+    lowest = try start.finishes()
+      .first_where(stage => is_enough(career, goal, [start.result_at(stage)], needed))
+    "{lowest.short} at {events_in(start.week)[start.event].town}"
+  })
+
+  together = common_finishes.first_where(
+    stage => is_enough(career, goal, starts.map(start => start.result_at(stage)), needed)
+  )
+
+  var lines = List<Text>()
+  if not alone.is_empty() { lines.push("Enough alone: {alone.join(", ")}.") }
+  if starts.size >= 2 and together is some(stage) {
+    lines.push("Enough together: {stage.short} in each of your {starts.size} events.")
+  }
+
+  if lines.is_empty() { ["Your plans can't make that up."] } else { lines }
 }

@@ -1,5 +1,7 @@
 import ./entries { Wish }
-import ./helpers { for_each_week, injured_career, new_career, reply_to, section_text }
+import ./helpers {
+  choice, for_each_week, injured_career, new_career, play_weeks, reply_to, section_text,
+}
 import ./session
 
 // Returns the Goal section of the reply to the last line.
@@ -147,4 +149,125 @@ test "a cut of 500th let everyone in" {
   expect goal_after(career, ["goal 19d"])
     .contains("week 17. Everyone got in last year. You haven't")
   expect goal_after(career, ["goal 19d!"]).contains("Last year's cut was 439th")
+}
+
+test "a goal that's short gives each event's lowest finish, and the lowest for them all" {
+  expect reply_to(new_career, ["goal 22a!", "enter 3e 4d 5a 9a 11a", "goal"]) == """
+    Goal      Aiming for the main draw at Paris (22a). Entries close in week 20.
+              Last year's cut was 121st, which takes 368 today. You'll have 143
+              left, or 225 too few.
+              Enough alone: R16 at Melbourne, SF at Rio de Janeiro, SF at Indian
+              Wells.
+              Enough together: R32 in each of your 5 events.
+              You haven't entered it yet.
+
+    """
+}
+
+// Returns what the reply to the last line says could make up the shortfall.
+fn ways_after(career: Career, lines: [Str]) -> Text {
+  rest = goal_after(career, lines).cut_text("too few. ").1 else ""
+  rest.trim_suffix(" You haven't entered it yet.")
+}
+
+test "an entry with a ! has no qualifier's bonus, and one in the deadline's week is too late" {
+  expect ways_after(new_career, ["enter 3e 4d 5a 9a! 11a 20a", "goal 22a!"])
+    == "Enough alone: R16 at Melbourne, F at Rio de Janeiro, SF at Indian Wells. "
+      + "Enough together: R16 in each of your 5 events."
+}
+
+test "either line is left out if it has no answer" {
+  var career = Career.new(5)
+  _ = session.respond(edit career, "enter 3c 4d")
+  expect ways_after(career, ["goal 6c!"]) == "Enough alone: F at Quimper."
+  expect ways_after(career, ["goal 7a!"]) == "Your plans can't make that up."
+  expect ways_after(career, ["goal 8a"]) == "Enough together: W in each of your 2 events."
+  expect ways_after(career, ["goal 8b!"])
+    == "Enough alone: QF at Quimper, QF at Bendigo. Enough together: QF in each of your 2 events."
+}
+
+test "only a week's first choice counts, or once it has closed, the event that took the player" {
+  expect ways_after(new_career, ["enter 5d 5a", "goal 22a!"]) == "Your plans can't make that up."
+  expect ways_after(new_career, ["enter 3a 3e", "goal 6b!"]).ends_with(" at Brisbane.")
+  expect ways_after(new_career, ["enter 3a 3e", "next", "goal 6b!"]).ends_with(" at Canberra.")
+  expect ways_after(new_career, ["enter 3a", "next", "goal 6b!"])
+    == "Your plans can't make that up."
+}
+
+test "an event that an injury rules out can't help" {
+  expect ways_after(Career.new(4), ["enter 3e 4d 5a 6b 7c", "next 3", "goal 9a"])
+    == "Enough alone: R32 at Melbourne, W at Launceston. Enough together: R32 in each of your 3 events."
+  expect ways_after(injured_career(), ["goal 9a"])
+    == "Your plans can't make that up. Aoki will still be injured in week 9."
+}
+
+test "a goal that has enough gives no ways to get more" {
+  expect not goal_after(new_career, ["enter 3e 4d", "goal 22a"]).contains("Enough")
+}
+
+test "of more than 18 new results, only the best 18 help" {
+  var career = new_career
+  for number in 3..=40 {
+    career.obey(:enter([choice(number, events_in(number - 1).size - 1)]))
+  }
+
+  career.obey(:play_week)
+
+  // Nothing is left by then, and a Futures is worth 16 to its runner-up and 25 to its champion.
+  goal = Goal { week: career.week() + 53, wish: Wish { event: 0 } }
+  expect [18 * 16, 18 * 16 + 1, 18 * 25 + 1].flat_map(
+    needed => ways_to_make_up(career, goal, needed)
+  )
+    == [
+      "Enough together: F in each of your 38 events.",
+      "Enough together: W in each of your 38 events.",
+      "Your plans can't make that up.",
+    ]
+}
+
+// Reads the number that follows some words.
+fn number_after(text: Str, lead: Str) -> Int? { (try text.cut_text(lead).1).cut(' ').0.to_int() }
+
+// Reads the finish that follows some words.
+fn finish_after(text: Str, lead: Str) -> Stage? {
+  short = (try text.cut_text(lead).1).cut(' ').0
+  Stage.all.first_where(stage => stage.short == short)
+}
+
+test "an event that's played out makes a goal's points just if it goes as far as the goal said" {
+  set_time_limit(120s)
+  var today = new_career, seen = Set<(Stage, Bool)>()
+  today.obey(:schedule(List.filled_by(52, at => at + 1), :league))
+  for _ in 0..43 {
+    week = today.week() + 2
+    for event in 0..events_in(week).size {
+      var planned = copy today
+      planned.obey(:enter([choice(number_of(week), event)]))
+      var later = copy planned
+      play_weeks(edit later, 3)
+      result = later.result_in(week) else continue
+      tournament = later.tour.last_week?.tournaments[event] else panic("it was played")
+      was_direct = not result.stage.is_qualifying() and not tournament.qualifiers.has(later.id)
+      if was_direct != planner.is_planned_direct(planned, week, event) { continue }
+
+      for goal in open_goals(today).filter(each => each.week == later.week() + 2) {
+        text = progress(planned, goal).join(" ")
+        takes = number_after(text, "takes ") else continue
+        if result.points == 0 { expect number_after(text, "You'll have ") == later.points() }
+        has_enough = later.points() >= takes
+        if finish_after(text, "Enough alone: ") is some(lowest) {
+          expect has_enough == (Int(result.stage) <= Int(lowest))
+          seen.add((lowest, has_enough))
+        } else {
+          expect has_enough == text.contains("which is enough")
+        }
+      }
+    }
+
+    today.obey(:play_week)
+  }
+
+  expect seen.has((:qualifying_2, true))
+    and seen.has((:last_16, true))
+    and seen.has((:last_16, false))
 }

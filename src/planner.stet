@@ -95,13 +95,18 @@ pub fn latest_cut(career: Career, week: Week, event: Size) -> Cut {
   career.tour.latest_cut(week, event) else panic("every event was played last year")
 }
 
+// Whether the plan supposes that the player starts a week's tournament in the main draw.
+pub fn is_planned_direct(career: Career, week: Week, event: Size) -> Bool {
+  prospect_in(career, week, event) == :direct
+    or (career.is_open(week) and career.wishes_for(week)[0].direct_only)
+}
+
 // Returns what the week leaves in the bank, if the player loses their first match.
 fn worst_income(career: Career, week: Week, itinerary: Itinerary) -> Int {
   bills = itinerary.lines.sum(line => line.amount)
   :tournament(event) = itinerary.engagement else return bills
   tier = events_in(week)[event].tier
-  is_direct = prospect_in(career, week, event) == :direct
-    or (career.is_open(week) and career.wishes_for(week)[0].direct_only)
+  is_direct = is_planned_direct(career, week, event)
   bills + tier.prize(if is_direct { first_round(tier) } else { :qualifying_1 })
 }
 
