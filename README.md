@@ -33,7 +33,8 @@ your ranking. `worth 5a!` starts from the main draw, even if you'd expect to hav
 `goal 22a!` aims for that event's main draw, and `goal 22a` for any place in it. A goal enters
 nothing. It says how many points last year's cut takes today, and how many you'll have left at the
 deadline. If that's too few, it says how far you'd have to go in the events that you've planned.
-`goal` shows it again, and `goal none` drops it.
+`goal` shows it again, and `goal none` drops it. Each bulletin shows it too, until the entries close
+and you're told whether you made the cut.
 
 ## What's proved
 Each proof is about what the game works out. That a screen prints it correctly is only tested.

@@ -2,6 +2,7 @@
 import ./calendar { Week, events_in, number_of }
 import ./career { Career, Report, overdraft_limit }
 import ./defense
+import ./goals
 import ./money { Statement, dollars }
 import ./ranking { PlayerId }
 import ./tiers { Tier }
@@ -16,6 +17,7 @@ pub fn bulletin(career: Career) -> Text {
     + section("Titles", titles(career, played))
     + section("Ranking", [ranking_change(career, report)])
     + section("Expiring", [defense.warning(career)])
+    + section("Goal", goals.news(career, report))
     + section("Body", body_news(career, report))
     + section("Cash", cash_news(report.statement))
     + section("Entries", entry_news(career))

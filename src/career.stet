@@ -45,6 +45,9 @@ pub data Report {
 
   // The coming week's event, if an injury has just taken the player off its list.
   forced_out_of: Size?,
+
+  // The goal, if its entries have just closed.
+  closed_goal: Goal?,
 }
 
 pub data SeasonEnd { rank: Int, points: Int, cash: Int }
@@ -326,7 +329,7 @@ fn Career.play_week(edit self) {
   points_before = @points()
   condition_before = @player().body.condition
   next_event = @accepted_in(week + 1)
-  if @goal?.deadline() == week { @goal = none }
+  closed_goal = if @goal?.deadline() == week { @goal.take() } else { none }
 
   itinerary = @itinerary(week, @location)
   @location = itinerary.location
@@ -358,6 +361,7 @@ fn Career.play_week(edit self) {
     best_rank_before: @best_rank,
     condition_before,
     forced_out_of,
+    closed_goal,
   }
 
   @best_rank = min(@best_rank, @rank())

@@ -1,6 +1,6 @@
 // What it would take to make the cut that the user is aiming for.
 import ./calendar { code_of, events_in, number_of }
-import ./career { Career, Goal }
+import ./career { Career, Goal, Report }
 import ./planner
 import ./ranking { Result }
 import ./tiers { Stage }
@@ -13,6 +13,28 @@ const common_finishes: List<Stage> = [:last_32, :last_16, :quarterfinal, :semifi
 pub fn goal_page(career: Career) -> Text {
   goal = career.goal else return "You have no goal.\n"
   section("Goal", progress(career, goal))
+}
+
+// The bulletin's section, which is empty if there's no goal.
+pub fn news(career: Career, report: Report) -> List<Text> {
+  if report.closed_goal is some(goal) { return [verdict(career, goal)] }
+  if career.goal is some(goal) { progress(career, goal) } else { [] }
+}
+
+fn verdict(career: Career, goal: Goal) -> Text {
+  lists = career.tour.entries_for(goal.week) else panic("the goal's entries have just closed")
+  rank = ordinal(lists.rank_of(career.id))
+  is_reached = match planner.prospect_in(career, goal.week, goal.wish.event) {
+    :direct => true
+    :qualify => not goal.wish.direct_only
+    :out => false
+  }
+
+  if is_reached {
+    "Reached: {rank} was good enough for {aim_text(goal)}."
+  } else {
+    "Missed: {rank} wasn't good enough for {aim_text(goal)}."
+  }
 }
 
 fn progress(career: Career, goal: Goal) -> List<Text> {

@@ -1,6 +1,7 @@
 import ./entries { Wish }
 import ./helpers {
-  choice, for_each_week, injured_career, new_career, play_weeks, reply_to, section_text,
+  choice, for_each_week, injured_career, new_career, overworked_career, play_weeks, reply_to,
+  section_text,
 }
 import ./session
 
@@ -270,4 +271,63 @@ test "an event that's played out makes a goal's points just if it goes as far as
   expect seen.has((:qualifying_2, true))
     and seen.has((:last_16, true))
     and seen.has((:last_16, false))
+}
+
+test "each bulletin shows the goal after Expiring, until it gives just the verdict" {
+  var career = new_career
+  for line in ["league 1-8", "goal 5a"] { _ = session.respond(edit career, line) }
+  for _ in 0..2 {
+    bulletin = session.respond(edit career, "next").text
+    expect bulletin.contains("about 242nd.\n{goal_page(career)}Body ")
+  }
+
+  expect session.respond(edit career, "next").text.contains(
+    "about 243rd.\nGoal      Reached: 200th was good enough for a place at Melbourne.\nBody "
+  )
+  expect not session.respond(edit career, "next").text.contains("Goal")
+}
+
+test "the verdict is about the ranking, wherever the player was accepted" {
+  expect goal_after(new_career, ["enter 5a", "goal 5a!", "next", "next", "next"])
+    == "Missed: 200th wasn't good enough for the main draw at Melbourne."
+  expect goal_after(new_career, ["goal 4d", "next", "enter 4c 4d", "next"])
+    == "Reached: 200th was good enough for a place at Bendigo."
+}
+
+test "every verdict of a season follows the calendar, and has the ranking at the deadline" {
+  set_time_limit(120s)
+  var seen = Set<Text>()
+  for_each_week((before, after) => {
+    for goal in open_goals(before).filter(each => each.week == before.week() + 2) {
+      code = code_of(goal.week, goal.wish.event)
+      page = reply_to(after, ["calendar {number_of(goal.week)}"])
+      row = page.lines().first_where(each => each.starts_with(code)) else panic("it's listed")
+      you = "{row.words().list().last_items(2)[0]}"
+      seen.add(you)
+
+      is_reached = if goal.wish.direct_only { you == "direct" } else { you != "out" }
+      rank = ordinal(before.rank())
+      start = if is_reached { "Reached: {rank} was" } else { "Missed: {rank} wasn't" }
+      expect goal_after(before, [
+        "goal {code}{if goal.wish.direct_only { "!" } else { "" }}",
+        "next",
+      ]) == "{start} good enough for {aim_text(goal)}."
+    }
+  })
+
+  expect seen.size == 3
+}
+
+test "a season goes just the same with worth and goal typed every week" {
+  var career = overworked_career()
+  for_each_week((_, plain) => {
+    code = code_of(career.week() + 2 + career.week() % 2, 0)
+    for line in ["worth {code}", "goal none", "goal {code}", "goal", "next"] {
+      _ = session.respond(edit career, line)
+    }
+
+    expect career.tour.rankings == plain.tour.rankings
+      and career.tour.last_week == plain.tour.last_week
+    expect career.plans == plain.plans and career.account == plain.account
+  })
 }
