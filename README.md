@@ -34,7 +34,7 @@ your ranking. `worth 5a!` starts from the main draw, even if you'd expect to hav
 nothing. It says how many points last year's cut takes today, and how many you'll have left at the
 deadline. If that's too few, it says how far you'd have to go in the events that you've planned.
 `goal` shows it again, and `goal none` drops it. Each bulletin shows it too, until the entries close
-and you're told whether you made the cut.
+and you're told whether you made the cut. `next N` stops at the deadline if you have yet to enter.
 
 ## What's proved
 Each proof is about what the game works out. That a screen prints it correctly is only tested.

@@ -21,6 +21,14 @@ pub fn news(career: Career, report: Report) -> List<Text> {
   if career.goal is some(goal) { progress(career, goal) } else { [] }
 }
 
+// Returns why a run of weeks should stop, if this is the last chance to enter the goal's event.
+pub fn last_call(career: Career) -> Text? {
+  goal = try career.goal
+  if goal.deadline() != career.week() { return none }
+  if career.is_injured_in(goal.week) or is_entered(career, goal) { return none }
+  "Entries for {town_of(goal)} are about to close."
+}
+
 fn verdict(career: Career, goal: Goal) -> Text {
   lists = career.tour.entries_for(goal.week) else panic("the goal's entries have just closed")
   rank = ordinal(lists.rank_of(career.id))

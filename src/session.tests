@@ -275,3 +275,33 @@ test "a finished career plays no more weeks, and opens at its verdict" {
     == "This career is over. You can still look around, or quit.\n"
   expect welcome(career, is_saved: true).starts_with("\n== The end =")
 }
+
+// Returns how many weeks the last line played, and why it stopped.
+fn run_of(career: Career, lines: [Str]) -> (Int, Text) {
+  reply = reply_to(career, lines)
+  (reply.count("== Season"), section_text(reply, "Stopped"))
+}
+
+test "a run of weeks stops once at the deadline of a goal that hasn't been entered" {
+  closing = "Entries for Melbourne are about to close."
+  expect run_of(new_career, ["league 1-8", "goal 5a", "next 6"]) == (2, closing)
+  expect run_of(new_career, ["league 1-8", "enter 5d", "goal 5a", "next 6"]) == (2, closing)
+  expect run_of(new_career, ["league 1-8", "goal 5a", "next 2"]) == (2, "")
+  expect run_of(new_career, ["league 1-8", "goal 5a", "next 6", "next 3"]) == (3, "")
+  expect run_of(new_career, ["league 1-8", "enter 5d 5a", "goal 5a!", "next 4"]) == (4, "")
+}
+
+test "a run of weeks doesn't stop for a goal that an injury rules out" {
+  career = injured_career()
+  expect run_of(career, ["rest 8-12", "goal 9a", "next 5"]) == (5, "")
+  expect run_of(career, ["rest 8-12", "goal 10a", "next 5"])
+    == (3, "Entries for Acapulco are about to close.")
+}
+
+test "a goal's deadline comes after every other reason to stop, except that nothing is planned" {
+  expect run_of(new_career, ["goal 4d", "next 3"]) == (1, "Entries for Bendigo are about to close.")
+  expect run_of(new_career, ["enter 3a", "goal 4d", "next 3"]) == (1, "An entry was turned down.")
+  expect run_of(new_career, ["rest 1-20", "goal 12a", "next 20"])
+    == (9, "The account is overdrawn.")
+  expect run_of(new_career, ["league 1-52", "next 50", "goal 3a", "next 9"]) == (2, "")
+}
