@@ -73,6 +73,9 @@ pub type Career {
   // The next bulletin's statement starts where the last one's ended, so none goes unreported.
   claim @account.opening == (@report?.statement.closing else starting_cash)
 
+  // A goal never outlasts its entries.
+  claim if @goal is some(goal) { goal.week >= @tour.week() + 2 }
+
 pub fn Career.new(seed: u64) -> Career {
   var world = Tour.new(seed, tour_size)
   for _ in 0..first_week { world.play_week(none) }
@@ -149,6 +152,23 @@ pub fn Career.obey(edit self, order: Order, is_replay: Bool = false) fails Refus
   // No other order issues a statement, or changes the rankings or anyone else's entry.
   claim if order != :play_week {
     @report == old @report and @tour.at_most_withdrew(@id, old @tour)
+  }
+
+  // Setting or dropping a goal changes no result, entry or cash.
+  claim if order is :set_goal(_) | :drop_goal {
+    identical(self, Career { ..old self, goal: @goal, journal: @journal })
+  }
+
+  // A goal stays until it's replaced or dropped, or its entries close and it goes to the bulletin.
+  claim if succeeds {
+    match order {
+      :set_goal(choice) => @goal == Goal { week: @week_numbered(choice.week), wish: choice.wish }
+      :drop_goal => @goal is none
+      :play_week if old @goal is some(goal) and not @is_open(goal.week) =>
+        @goal is none and @report?.closed_goal == goal
+      :play_week => @goal == old @goal and @report?.closed_goal is none
+      else => @goal == old @goal
+    }
   }
 
   if @ending() is not none { fail Refusal.career_over }

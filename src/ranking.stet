@@ -144,6 +144,25 @@ pub fn Rankings.points_of(self, player: PlayerId) -> Int {
 // Returns the fewest points that would rank a player this high whichever way a tie went, or none if
 // it's the last place.
 pub fn Rankings.points_to_reach(self, place: Int, player: PlayerId) -> Int? {
+  // Those points leave too few rivals level or ahead to keep the player out. One fewer doesn't.
+  claim if result is some(points) {
+    @rivals_with(points, player) < place <= @rivals_with(points - 1, player)
+  }
+
+  claim if place >= 1 {
+    (result is none) == (@lines.count(line => line.player != player) < place)
+  }
+
   others = @lines.filter(line => line.player != player)
-  (try others.get(place - 1)).points + 1
+  held = (try others.get(place - 1)).points
+  prove others.sorted((a, b) => a.points > b.points)
+  prove others[place - 1..].count(line => line.points >= held + 1) == 0
+  proof count_join(others[..place - 1], others[place - 1..], line => line.points >= held + 1)
+  prove others[..place].count(line => line.points >= held) == place
+  held + 1
+}
+
+// How many of the other players have at least these points.
+spec fn Rankings.rivals_with(self, points: Int, player: PlayerId) -> Int {
+  @lines.filter(line => line.player != player).count(line => line.points >= points)
 }
