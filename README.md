@@ -69,6 +69,11 @@ Each proof is about what the game works out. That a screen prints it correctly i
   changes nothing unless it has 13 weeks at most, and its second week has been played this season.
   Reading the ranges, which weeks an injury rules out, the other refusals, and that a good order is
   taken are only tested.
+- **Worth and goals.** If you finish as `worth` or `goal` supposed, from the same draw, you earn just
+  the points that it supposed. The points that a cut "takes" are the fewest that would rank that high
+  today, whichever way a tie went. Setting or dropping a goal changes no result, entry or cash, and a
+  goal stays until it's replaced or dropped, or its entries close. Which events, draws and cut they
+  use, the totals and ranks that they forecast, the "Enough" lines and the verdict are only tested.
 - **Injuries.** A week's end only injures a player who already had an ache, and played that week.
   Working out who played is only tested.
 
@@ -77,9 +82,10 @@ The rest is only tested: the calendar, forecasts, coaching, travel, fatigue, whe
 career ends, and saving. The bulletin, `history` and the calendar's cuts are checked in every week
 of one season that has titles and injuries, against figures that the tests work out for themselves.
 The cash in `plan` is checked by playing the plans out, and so is the bulletin's warning that an
-injury rules out a week that you've been accepted for. Saves from earlier builds have to load, even
-with orders that are now refused, and a refused command has to leave the save as it was.
-One script plays all ten seasons through the built program.
+injury rules out a week that you've been accepted for. The totals in `worth` and `goal` are checked
+by playing a season's events out, and a season has to go the same with them as without.
+Saves from earlier builds have to load, even with orders that are now refused, and a refused
+command has to leave the save as it was. One script plays all ten seasons through the built program.
 
 The proofs don't rule out a crash. Indexes and arithmetic that aren't proved safe are checked at run
 time.

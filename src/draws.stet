@@ -26,6 +26,7 @@ pub fn play_tournament(
 
   claim nobody_plays_on_after_losing(result.matches)
   claim result.follows_list(tier, entrants)
+  claim result.lists_its_qualifiers(tier, entrants)
 
   direct = min(entrants.size, tier.direct_places())
   qualifying = knock_out(
@@ -60,6 +61,19 @@ pub fn play_tournament(
   prove every played in qualifying.matches { not field.has(played.loser) }
   prove every first in qualifying.matches {
     every second in main.matches { not second.has_player(first.loser) }
+  }
+
+  // Each player in the main draw is from the top of the list or a qualifier, and never both.
+  spec top = entrants[..direct]
+  prove every player: PlayerId { top.count_of(player) + rest.count_of(player) <= 1 }
+  prove every player in qualifying.survivors { top.count_of(player) == 0 }
+  prove every player in field { qualifying.survivors.has(player) == not top.has(player) }
+  prove every player in main.survivors { field.count_of(player) >= 1 }
+  prove every player in main.survivors { field.has(player) }
+  prove every played in qualifying.matches { qualifying.survivors.count_of(played.loser) == 0 }
+  prove every played in qualifying.matches { not qualifying.survivors.has(played.loser) }
+  prove every played in main.matches {
+    qualifying.survivors.has(played.loser) == not top.has(played.loser)
   }
 
   Tournament {
@@ -121,6 +135,21 @@ pub spec fn Tournament.follows_list(self, tier: Tier, entrants: [PlayerId]) -> B
         }
       }
     }
+}
+
+// The qualifiers are just those from below the top of the list who didn't lose in qualifying.
+pub spec fn Tournament.lists_its_qualifiers(self, tier: Tier, entrants: [PlayerId]) -> Bool {
+  top = entrants[..min(entrants.size, tier.main_draw - tier.qualifiers)]
+  is_champion_right = if @champion is some(player) {
+    @qualifiers.has(player) == not top.has(player)
+  } else {
+    true
+  }
+
+  is_champion_right and every played in @matches {
+    @qualifiers.has(played.loser)
+      == (not top.has(played.loser) and not played.stage.is_qualifying())
+  }
 }
 
 // The seeds keep their positions, and everyone else's is drawn by lot.

@@ -1,7 +1,7 @@
 import ./entries { Wish }
 import ./helpers {
   choice, for_each_week, injured_career, new_career, overworked_career, play_weeks, reply_to,
-  section_text,
+  section_text, started_direct,
 }
 import ./session
 
@@ -247,9 +247,9 @@ test "an event that's played out makes a goal's points just if it goes as far as
       var later = copy planned
       play_weeks(edit later, 3)
       result = later.result_in(week) else continue
-      tournament = later.tour.last_week?.tournaments[event] else panic("it was played")
-      was_direct = not result.stage.is_qualifying() and not tournament.qualifiers.has(later.id)
-      if was_direct != planner.is_planned_direct(planned, week, event) { continue }
+      if started_direct(later, result) != planner.is_planned_direct(planned, week, event) {
+        continue
+      }
 
       for goal in open_goals(today).filter(each => each.week == later.week() + 2) {
         text = progress(planned, goal).join(" ")

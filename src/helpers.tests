@@ -3,6 +3,7 @@ import ./calendar { events_in }
 import ./career { Career }
 import ./entries { Wish }
 import ./orders { Choice, Order }
+import ./ranking { Result }
 import ./session
 
 // Every test starts from a copy of this, since simulating its first two seasons takes a while.
@@ -52,6 +53,12 @@ pub fn for_each_week(check: fn(Career, Career)) {
     career.obey(:play_week)
     check(before, career)
   }
+}
+
+// Whether the player skipped qualifying on the way to last week's result.
+pub fn started_direct(career: Career, result: Result) -> Bool {
+  tournament = career.tour.last_week?.tournaments[result.event] else panic("it was played")
+  not result.stage.is_qualifying() and not tournament.qualifiers.has(career.id)
 }
 
 // Undoes a screen's wrapping and padding.

@@ -37,6 +37,7 @@ spec fn are_fair(tournaments: [Tournament], events: [Event], lists: Entries) -> 
   tournaments.size == events.size and every event, tournament in tournaments {
     draws.nobody_plays_on_after_losing(tournament.matches)
       and tournament.follows_list(events[event].tier, lists.players_in(event))
+      and tournament.lists_its_qualifiers(events[event].tier, lists.players_in(event))
       and every player: PlayerId {
         tournament.appearances(player) == Int(lists.event_of(player) == event)
       }

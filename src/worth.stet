@@ -6,8 +6,9 @@ import ./defense
 import ./money { dollars }
 import ./orders { Choice }
 import ./planner
-import ./ranking { Result, Standing }
+import ./ranking { PlayerId, Result, Standing }
 import ./tiers { Stage, Tier }
+import ./tour { Played }
 import ./words
 
 // An event that the player might play, starting in the main draw or else in qualifying.
@@ -23,6 +24,18 @@ pub fn Start.finishes(self) -> List<Stage> {
 pub fn Start.result_at(self, stage: Stage) -> Result {
   has_qualified = not @is_direct and not stage.is_qualifying()
   Result { week: @week, event: @event, stage, points: @tier().points(stage, has_qualified) }
+}
+
+// What a player earns is just what was supposed for that finish, from the draw that they began in.
+pub proof fn earns_what_was_supposed(played: Played, player: PlayerId, earned: Result) {
+  require played.awards(player, earned)
+  claim earned == start_of(played, player, earned.event).result_at(earned.stage)
+}
+
+spec fn start_of(played: Played, player: PlayerId, event: Size) -> Start {
+  places = events_in(played.week)[event].tier.direct_places()
+  is_direct = played.entries.players_in(event).first_items(places).has(player)
+  Start { week: played.week, event, is_direct }
 }
 
 // Returns the player's line in the rankings on a Monday, if these were their only new results.

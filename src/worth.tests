@@ -1,5 +1,5 @@
 import ./calendar { number_of }
-import ./helpers { choice, flat, new_career, play_weeks, reply_to }
+import ./helpers { choice, flat, for_each_week, new_career, play_weeks, reply_to, started_direct }
 
 test "from qualifying, there's a row for each finish, and the main draw's have the bonus" {
   expect reply_to(new_career, ["worth 5a"]) == """
@@ -89,8 +89,7 @@ test "any event that's played from the draw supposed leaves just what its row sa
       later.obey(:enter([choice(number_of(week), event)]))
       play_weeks(edit later, 3)
       result = later.result_in(week) else continue
-      tournament = later.tour.last_week?.tournaments[event] else panic("it was played")
-      was_direct = not result.stage.is_qualifying() and not tournament.qualifiers.has(later.id)
+      was_direct = started_direct(later, result)
       page = reply_to(today, ["worth {code_of(week, event)}{if was_direct { "!" } else { "" }}"])
       if not was_direct and page.contains("from the main draw") { continue }
 
@@ -117,4 +116,27 @@ fn rank_among(today: Career, later: Career) -> Int {
   lines[today.rank() - 1] = later.tour.rankings.lines[later.rank() - 1]
   lines.sort_by(line => (-line.points, -Int(line.best_result), line.events_played, line.player))
   1 + (lines.find_where(line => line.player == today.id) else panic("the player is ranked"))
+}
+
+test "from any Monday of a season, the finishes that won points add up to each later total" {
+  var mondays = List<Career>(), supposed = List<Result>(), pointless = 0
+  for_each_week((before, after) => {
+    mondays.push(before)
+    if after.result_in(before.week()) is some(result) {
+      start = Start {
+        week: result.week,
+        event: result.event,
+        is_direct: started_direct(after, result),
+      }
+
+      if result.points > 0 { supposed.push(start.result_at(result.stage)) } else { pointless += 1 }
+    }
+
+    for today in mondays {
+      to_come = supposed.filter(each => each.week >= today.week())
+      expect standing_with(today, to_come, after.week()).points == after.points()
+    }
+  })
+
+  expect supposed.size == 18 and pointless > 0
 }
