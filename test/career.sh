@@ -10,6 +10,7 @@ awk 'BEGIN {
     closing = (week + 2) % 52 + 1
     if (closing == 5 || closing == 22 || closing == 27 || closing == 36) print "enter " closing "a"
     else print "league " closing
+    print "goal 22a!\nworth " (week + 51) % 52 + 1 "a"
     print "next\nstatus\nplan\npoints\ncalendar\nrankings\nresults\nhistory"
     print "list " (week + 1) % 52 + 1 "a\nresults " week % 52 + 1 "a"
   }
@@ -17,6 +18,8 @@ awk 'BEGIN {
 
 "$PROGRAM" career --seed 7 < commands > played
 test "$(grep -c '^== Season' played)" = 520
+test "$(grep -c '^Goal      Missed' played)" = 10
+test "$(grep -c '^Total is your points' played)" = 470
 grep -q '^Verdict   At 34' played
 
 echo next | "$PROGRAM" career > resumed
