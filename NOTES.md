@@ -1,8 +1,11 @@
 # Notes
 
 ## Open questions
-- Should `next N` stop at a goal's deadline if an injury rules out the goal's week? It doesn't, since
-  `enter` would be refused. It only stops for "You haven't entered it yet."
+- Should `undo` take back a withdrawal after the deadline, and return its fine? It doesn't, since the
+  player would join a list that has closed, against rule 3. To allow it, that rule needs an exception.
+- Should `undo` ever take back `next`? It doesn't, since I could see who has entered and then change my
+  entry (rule 7), and cash that a bulletin has listed would come back unlisted (rule 6). Only the
+  second holds in weeks 48 to 52, when no entries close.
 
 ## Rules that must always hold
 1. My points are exactly the total of my best 18 results from the last 52 weeks.
@@ -20,6 +23,7 @@
 11. If I finish as `worth` or `goal` supposed, from the same draw and with no other new points, my
     points turn out just as it said.
 12. Neither `worth` nor `goal` changes any result, entry or cash.
+13. Once a command is undone, every screen and every later week is just as if I had never typed it.
 
 ## Other rules
 - Every result from the last 52 weeks is eligible, the best 18 count, and no event is compulsory.
@@ -69,11 +73,16 @@
   `calendar`'s You column whether or not the player entered or is fit, and the goal is dropped.
 - `next N` stops early at a season's end, with its review and no other reason. Otherwise it stops for
   the first of: a new ache or injury, a week whose every choice was turned down, an overdraft, the
-  deadline of a goal that says it hasn't been entered, and a deadline with nothing planned.
+  deadline of a goal that says it hasn't been entered, and a deadline with nothing planned. It
+  doesn't stop for a goal whose week an injury rules out.
+- `undo` goes back as far as the last week played or the last withdrawal from an entry list, fined or
+  not. There it says "There's nothing to undo.", and doesn't pass on to an earlier command.
+- A finished career refuses `undo`, though a mistake of usage comes first.
 - The player retires at 34. The career ends sooner if a week ends more than $4,000 overdrawn.
 - In the last season, weeks after the retirement can still be planned, though they're never played.
 - Rivals retire at 34 and lose their points, and 18-year-olds replace them.
 - The game saves if it's given a file's name. It touches no other file.
 - A save is the seed and the orders, which are played again to load it. So a change to the
   simulation spoils old saves. One whose points or cash come out differently is refused.
+- An order that's undone leaves the save. Those in an earlier build's save can be undone too.
 - If two games share a file, the one that finds it changed stops without saving.
