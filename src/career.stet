@@ -7,6 +7,7 @@ import ./money { Account, Line, Statement }
 import ./orders { Activity, Base, Choice, Order, Refusal }
 import ./players { Player, retirement_age }
 import ./ranking { PlayerId, Result }
+import ./tennis { Strength }
 import ./tour { Instructions, Tour, deadline_weeks }
 import ./travel { Location, Style, Trip }
 
@@ -53,10 +54,24 @@ pub data Report {
 pub data SeasonEnd { rank: Int, points: Int, cash: Int }
 pub type Ending = broke | retired
 
+// All that an order can change, unless it's final, as it stood before that order.
+data Checkpoint {
+  account: Account,
+  style: Style,
+  coach: Coach,
+  guidance: Strength,
+  plans: Map<Week, Plan>,
+  goal: Goal?,
+}
+
 pub type Career {
-  // The seed and the journal, which has every order that was obeyed, decide all the rest.
+  // The seed and the journal, which has every order that was obeyed and not undone, decide all the
+  // rest.
   pub readonly seed: u64,
   pub readonly journal: List<Order> = [],
+
+  // There's one for each order since the last that was final.
+  checkpoints: List<Checkpoint> = [],
 
   pub readonly tour: Tour,
   pub readonly id: PlayerId,
@@ -156,7 +171,12 @@ pub fn Career.obey(edit self, order: Order, is_replay: Bool = false) fails Refus
 
   // Setting or dropping a goal changes no result, entry or cash.
   claim if order is :set_goal(_) | :drop_goal {
-    identical(self, Career { ..old self, goal: @goal, journal: @journal })
+    identical(self, Career {
+      ..old self,
+      goal: @goal,
+      journal: @journal,
+      checkpoints: @checkpoints,
+    })
   }
 
   // A goal stays until it's replaced or dropped, or its entries close and it goes to the bulletin.
@@ -172,6 +192,7 @@ pub fn Career.obey(edit self, order: Order, is_replay: Bool = false) fails Refus
   }
 
   if @ending() is not none { fail Refusal.career_over }
+  checkpoint = if @is_final(order) { none } else { @checkpoint() }
   match order {
     :enter(choices) => @enter(choices, is_replay)
     :withdraw(number) => @withdraw(number)
@@ -184,6 +205,41 @@ pub fn Career.obey(edit self, order: Order, is_replay: Bool = false) fails Refus
   }
 
   @journal.push(order)
+  if checkpoint is some(before) { @checkpoints.push(before) } else { @checkpoints.clear() }
+}
+
+// Whether an order, and so every one before it, can't be undone. Playing a week shows who has
+// entered and issues a statement, and nobody may join an entry list once it has closed.
+fn Career.is_final(self, order: Order) -> Bool {
+  match order {
+    :play_week => true
+    :withdraw(number) => @accepted_in(@week_numbered(number)) is not none
+    :enter(_) | :schedule(_, _) | :travel(_) | :hire(_) | :set_goal(_) | :drop_goal => false
+  }
+}
+
+fn Career.checkpoint(self) -> Checkpoint {
+  Checkpoint {
+    account: @account,
+    style: @style,
+    coach: @coach,
+    guidance: @player().guidance,
+    plans: @plans,
+    goal: @goal,
+  }
+}
+
+// Takes back the last order, and returns it.
+pub fn Career.undo(edit self) -> Order fails Refusal {
+  if @ending() is not none { fail Refusal.career_over }
+  before = @checkpoints.pop() else fail Refusal.nothing_to_undo
+  @account = before.account
+  @style = before.style
+  @coach = before.coach
+  @tour.players[@id].guidance = before.guidance
+  @plans = before.plans
+  @goal = before.goal
+  @journal.pop() else panic("every checkpoint has its order")
 }
 
 // Whether this career is one week on from `before`.

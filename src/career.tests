@@ -4,7 +4,7 @@ import ./defense
 import ./planner
 import ./session
 import ./words
-import ./helpers { choice, new_career, play_weeks }
+import ./helpers { choice, new_career, play_weeks, screens }
 import ./tiers { Tier }
 
 // Week 3's fifth event is the Challenger in Canberra, and it's now the Monday of week 2.
@@ -352,4 +352,55 @@ test "an empty account isn't overdrawn, so a run of weeks goes on" {
   career.account.post(Line { item: :fine, amount: 350 - 3000 })
   _ = session.respond(edit career, "next 3")
   expect career.account.balance == -350
+}
+
+test "undoing orders one by one passes back through the same careers" {
+  var career = accepted_in_canberra(), earlier = List<Career>()
+  career.account.post(Line { item: :prize, amount: 2000 })
+  given: List<Order> = [
+    :enter([choice(4, 3), choice(5, 0)]),
+    :hire(:club),
+    :set_goal(choice(22, 0)),
+    :withdraw(4),
+    :hire(:touring),
+    :schedule([5, 6], :league),
+    :travel(:luxury),
+    :travel(:luxury),
+    :drop_goal,
+    :hire(:nobody),
+  ]
+
+  for order in given {
+    earlier.push(career)
+    career.obey(order)
+  }
+
+  for at, order in reverse given {
+    expect career.undo() == order
+    expect screens(career) == screens(earlier[at])
+    expect career.journal == earlier[at].journal and career.account == earlier[at].account
+  }
+}
+
+test "a week that's been played can't be undone, and nor can an order from before it" {
+  var career = new_career
+  career.obey(:schedule(List.filled_by(52, at => at + 1), :league))
+  for _ in 0..52 {
+    career.obey(:travel(:standard))
+    career.obey(:play_week)
+    expect career.undo() fails :nothing_to_undo
+  }
+}
+
+test "a withdrawal from an entry list can't be undone, even if it was free" {
+  var career = accepted_in_canberra()
+  play_weeks(edit career, each(0, 1))
+  career.tour.players[career.id].body.condition = each(:fit, :aching(:knee, 2))
+  career.obey(:travel(:standard))
+  career.obey(:withdraw(3))
+  withdrawn = screens(career)
+  career.obey(:schedule([3], :league))
+  expect career.undo() == :schedule([3], :league)
+  expect career.undo() fails :nothing_to_undo
+  expect screens(career) == withdrawn and career.accepted_in(first_week + 2) is none
 }

@@ -1,5 +1,5 @@
 // What the tests of a career share.
-import ./calendar { events_in }
+import ./calendar { events_in, number_of }
 import ./career { Career }
 import ./entries { Wish }
 import ./orders { Choice, Order }
@@ -20,6 +20,21 @@ pub fn reply_to(start: Career, lines: [Str]) -> Text {
   var career = copy start, reply = ""
   for line in lines { reply = session.respond(edit career, line).text }
   reply
+}
+
+// Returns every screen that shows something about the career.
+pub fn screens(start: Career) -> Text {
+  var career = copy start, text = session.welcome(start, is_saved: true)
+  coming = number_of(career.week() + 1)
+  for view in ["status", "plan", "calendar", "points", "goal", "coach", "travel", "history"] {
+    text.add(session.respond(edit career, view).text)
+  }
+
+  for view in ["rankings", "results", "list {coming}e", "worth {coming}e"] {
+    text.add(session.respond(edit career, view).text)
+  }
+
+  text
 }
 
 // It's the Monday of week 5, and Aoki, who was hurt in the week just played, is out until week 10.

@@ -1,4 +1,4 @@
-// The decisions that the user can make. Nothing else changes a career.
+// The decisions that the user can make. Nothing else changes a career, except undoing one.
 import ./calendar { Surface, WeekNumber }
 import ./coaching { Coach }
 import ./entries { Wish }
@@ -32,3 +32,4 @@ pub type Refusal =
   | not_entered(WeekNumber)
   | cannot_afford(Coach)
   | career_over
+  | nothing_to_undo

@@ -203,5 +203,6 @@ fn refusal_text(career: Career, refusal: Refusal) -> Text {
       "It takes {dollars(coach.signing_fee())} in hand to sign {coach.title}."
     :career_over => "This career is over. You can still look around, or quit."
     :not_entered(week) => "You have no entry in week {week}."
+    :nothing_to_undo => "There's nothing to undo."
   }
 }
