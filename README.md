@@ -36,6 +36,11 @@ deadline. If that's too few, it says how far you'd have to go in the events that
 `goal` shows it again, and `goal none` drops it. Each bulletin shows it too, until the entries close
 and you're told whether you made the cut. `next N` stops at the deadline if you have yet to enter.
 
+`undo` takes back your last command as if you had never typed it, and returns any signing fee. Type
+it again for the one before. It passes over commands that only show something or were refused, and
+it works after you quit and resume. There's no redo. It can't take back `next`, a withdrawal after
+the deadline, or anything that came before one of those.
+
 ## What's proved
 Each proof is about what the game works out. That a screen prints it correctly is only tested.
 

@@ -4,7 +4,7 @@ import ./defense
 import ./planner
 import ./session
 import ./words
-import ./helpers { choice, new_career, play_weeks, screens }
+import ./helpers { choice, new_career, play_weeks, reply_to, screens }
 import ./tiers { Tier }
 
 // Week 3's fifth event is the Challenger in Canberra, and it's now the Monday of week 2.
@@ -403,4 +403,12 @@ test "a withdrawal from an entry list can't be undone, even if it was free" {
   expect career.undo() == :schedule([3], :league)
   expect career.undo() fails :nothing_to_undo
   expect screens(career) == withdrawn and career.accepted_in(first_week + 2) is none
+}
+
+test "undo brings back an entry from before an injury, though it can't be typed again" {
+  var career = new_career
+  career.obey(:enter([choice(3, 4)]))
+  career.tour.players[career.id].body.condition = :injured(:knee, 4)
+  expect reply_to(career, ["league 3", "undo"]) == "Undone.\nWeek 3    rest at home (injured)\n"
+  expect reply_to(career, ["league 3", "undo", "next"]) == reply_to(career, ["next"])
 }

@@ -11,6 +11,7 @@ pub type Command =
   | order(Order)
   | schedule(List<WeekRange>, Activity)
   | next(weeks: Int)
+  | undo
   | show(View)
   | quit
 
@@ -40,6 +41,7 @@ pub table Verb | usage: Str                   | purpose: Str {
   travel       | "travel [STYLE]"             | "compare the ways to travel, or choose one"
   coach        | "coach [KIND]"               | "compare the coaches, or hire one"
   next         | "next [N]"                   | "play a week, or up to N until you're needed"
+  undo         | "undo"                       | "take back your last command"
   status       | "status"                     | "your player's game, body and money"
   plan         | "plan"                       | "your plans, and what they will cost"
   points       | "points"                     | "your results, and when each expires"
@@ -83,6 +85,7 @@ fn parse_operands(verb: Verb, words: [Str]) -> Command? {
     :travel if words.is_empty() => :show(:styles)
     :travel => :order(:travel(try Style.from_name(try only(words))))
     :next => :next(if words.is_empty() { 1 } else { try parse_positive(try only(words)) })
+    :undo => alone(words, :undo)
     :calendar =>
       :show(:calendar(if words.is_empty() { [] } else { weeks_in(try parse_ranges(words)) }))
     :status => alone(words, :show(:status))

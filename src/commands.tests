@@ -4,6 +4,7 @@ test parse {
   "  "                  => none
   "NEXT"                => :next(1)
   "next 12"             => :next(12)
+  "undo"                => :undo
   "withdraw 52"         => :order(:withdraw(52))
   "travel luxury"       => :order(:travel(:luxury))
   "train 1-2 clay away" => :schedule([range(1, 2)], :train(:clay, :away))

@@ -64,6 +64,7 @@ pub fn respond(edit career: Career, line: Str) -> Reply {
     :order(order) => Reply { text: carry_out(edit career, order) }
     :schedule(ranges, activity) => Reply { text: schedule(edit career, ranges, activity) }
     :next(weeks) => Reply { text: play_on(edit career, weeks) }
+    :undo => Reply { text: take_back(edit career) }
     :show(view) => Reply { text: show(career, view) }
     :quit => Reply { text: "", is_last: true }
   }
@@ -114,19 +115,32 @@ fn schedule(edit career: Career, ranges: [WeekRange], activity: Activity) -> Tex
 fn carry_out(edit career: Career, order: Order) -> Text {
   cash_before = career.account.balance
   career.obey(order) catch refusal { return refusal_text(career, refusal) + "\n" }
-  confirmation = match order {
+  text = confirmation(career, order)
+  paid = cash_before - career.account.balance
+  if order == :play_week or paid == 0 { return text }
+  "{text}That cost {dollars(paid)}, which leaves {dollars(career.account.balance)}.\n"
+}
+
+fn take_back(edit career: Career) -> Text {
+  cash_before = career.account.balance
+  order = career.undo() catch refusal { return refusal_text(career, refusal) + "\n" }
+  text = "Undone.\n{confirmation(career, order)}"
+  returned = career.account.balance - cash_before
+  if returned == 0 { return text }
+  "{text}That returns {dollars(returned)}, which leaves {dollars(career.account.balance)}.\n"
+}
+
+// Says how the things that an order is about now stand.
+fn confirmation(career: Career, order: Order) -> Text {
+  match order {
     :enter(choices) => plans_text(career, Set.of(choices.map(choice => choice.week)).keys())
     :withdraw(week) => plans_text(career, [week])
     :schedule(weeks, _) => plans_text(career, weeks)
-    :travel(style) => "From now on you travel {style.name}.\n"
-    :hire(coach) => "{career.player().surname()} now has {coach.title}.\n"
+    :travel(_) => "From now on you travel {career.style.name}.\n"
+    :hire(_) => "{career.player().surname()} now has {career.coach.title}.\n"
     :play_week => bulletin.bulletin(career)
     :set_goal(_) | :drop_goal => goals.goal_page(career)
   }
-
-  paid = cash_before - career.account.balance
-  if order == :play_week or paid == 0 { return confirmation }
-  "{confirmation}That cost {dollars(paid)}, which leaves {dollars(career.account.balance)}.\n"
 }
 
 fn plans_text(career: Career, numbers: [WeekNumber]) -> Text {

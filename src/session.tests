@@ -305,3 +305,97 @@ test "a goal's deadline comes after every other reason to stop, except that noth
     == (9, "The account is overdrawn.")
   expect run_of(new_career, ["league 1-52", "next 50", "goal 3a", "next 9"]) == (2, "")
 }
+
+// Types the lines into a new career, and returns the replies to all but the first `unseen`.
+fn transcript(lines: [Str], unseen: Size = 0) -> Text {
+  var career = new_career
+  replies = lines.map(line => respond(edit career, line).text)
+  replies[unseen..].join("")
+}
+
+test "undo brings back the entries that a slip wiped out" {
+  expect after(["enter 3e 4d 5a 5d", "league 3-9", "undo"]) == """
+    Undone.
+    Week 3    entering Canberra (Challenger 75, hard)
+    Week 4    entering Bendigo (Challenger 75, hard)
+    Week 5    entering Melbourne (Major, hard), or else Burnie (Challenger 75, hard)
+    Week 6    rest at home (no plans)
+    Week 7    rest at home (no plans)
+    Week 8    rest at home (no plans)
+    Week 9    rest at home (no plans)
+
+    """
+  expect after(["enter 3e 4d 5a 5d", "league 3-9", "undo", "league 8-9", "plan"])
+    == after(["enter 3e 4d 5a 5d", "league 8-9", "plan"])
+}
+
+test "undo passes over screens and refusals, and returns a fee that no bulletin then lists" {
+  expect after(["undo"]) == "There's nothing to undo.\n"
+  lines: List<Str> = ["coach club", "plan", "enter 5z", "coach elite", "undo 2", "undo", "undo"]
+  expect transcript(lines, unseen: 2) == """
+    There's no event 5z.
+    It takes $14,000 in hand to sign an elite coach.
+    Usage: undo (take back your last command)
+    Undone.
+    Finch now has no coach.
+    That returns $1,000, which leaves $3,000.
+    There's nothing to undo.
+
+    """
+  expect section_text(after(lines + ["next"]), "Cash") == "$2,650, after rent and kit -$350."
+}
+
+test "undo counts a command that left things as they were" {
+  lines: List<Str> = ["goal 22a!", "travel standard", "travel standard", "goal none"]
+  expect transcript(lines + ["undo", "undo", "undo", "undo", "undo"], unseen: 4) == """
+    Undone.
+    Goal      Aiming for the main draw at Paris (22a). Entries close in week 20.
+              Last year's cut was 121st, which takes 368 today. You'll have 143
+              left, or 225 too few.
+              Your plans can't make that up.
+              You haven't entered it yet.
+    Undone.
+    From now on you travel standard.
+    Undone.
+    From now on you travel budget.
+    Undone.
+    You have no goal.
+    There's nothing to undo.
+
+    """
+  expect after(["coach club", "coach club", "undo"]) == "Undone.\nFinch now has a club coach.\n"
+}
+
+test "undo takes back this week's commands, and rehires a coach for nothing" {
+  start: List<Str> = ["coach club", "enter 3e 5a", "next"]
+  lines = start + ["coach nobody", "withdraw 5", "train 1 clay", "undo", "undo", "undo"]
+  expect transcript(lines, unseen: 6) == """
+    Undone.
+    Week 1    Next season: rest at home (no plans)
+    Undone.
+    Week 5    entering Melbourne (Major, hard)
+    Undone.
+    Finch now has a club coach.
+
+    """
+  expect after(lines + ["next"]) == after(start + ["next"])
+}
+
+test "undo can't change an entry once its list has been seen, or get back on a list" {
+  lines: List<Str> = each(["enter 3e", "next"], ["enter 3e", "next", "withdraw 3"])
+  expect after(lines + ["undo"]) == "There's nothing to undo.\n"
+  expect after(lines + ["undo", "list 3e"]) == after(lines + ["list 3e"])
+}
+
+test "a finished career refuses undo" {
+  var career = new_career
+  while career.ending() is none { career.obey(:play_week) }
+  expect respond(edit career, "undo").text
+    == "This career is over. You can still look around, or quit.\n"
+  expect respond(edit career, "undo 2").text.starts_with("Usage: undo")
+}
+
+test "help lists undo after next" {
+  expect after(["help"])
+    .contains("you're needed\nundo                        take back your last command\nstatus ")
+}
