@@ -44,6 +44,40 @@ test "a goal is saved with the career, and so is dropping it" with scenarios {
   })
 }
 
+test "undo works the same after a resume, and leaves the save as if nothing was typed"
+    with scenarios {
+  set_time_limit(120s)
+  with_game(() => {
+    expect run_command("career --seed 1", input: "enter 3e\n").exit_code == 0
+    saved = read_file_bytes("career")
+    expect run_command("career", input: "coach club\nrest 3\ntravel standard\nundo\n").stdout
+      .ends_with("Undone.\nFrom now on you travel budget.\n")
+
+    resumed = run_command("career", input: "undo\nundo\n").stdout
+    expect resumed.contains("with a club coach") and resumed.ends_with("""
+      Undone.
+      Week 3    entering Canberra (Challenger 75, hard)
+      Undone.
+      Finch now has no coach.
+      That returns $1,000, which leaves $3,000.
+
+      """)
+    expect read_file_bytes("career") == saved
+  })
+}
+
+test "a week or a late withdrawal still can't be undone after a resume" with scenarios {
+  set_time_limit(120s)
+  with_game(() => {
+    for input in ["enter 3e\nnext\n", "coach club\nwithdraw 3\n"] {
+      expect run_command("career --seed 1", input).exit_code == 0
+      saved = read_file_bytes("career")
+      expect run_command("career", input: "undo\n").stdout.ends_with("There's nothing to undo.\n")
+      expect read_file_bytes("career") == saved
+    }
+  })
+}
+
 // An earlier build saved this, after ten weeks that have every kind of order.
 const earlier_save: [u8] = embed "golden/career"
 
@@ -72,6 +106,21 @@ test "an earlier build's backward ranges and injured entries load as they were" 
 
     // They're still in the file that this build has saved.
     expect run_command("career", input: "list 9c\n").stdout.contains("<- you")
+  })
+}
+
+test "an order in an earlier build's save can be undone" with scenarios {
+  set_time_limit(120s)
+  with_game(() => {
+    write_file("career", earlier_slips)
+    expect run_command("career", input: "undo\nundo\n").stdout.ends_with("""
+      Undone.
+      Week 9    rest at home (injured)
+      Week 10   play club league for a fee
+      There's nothing to undo.
+
+      """)
+    expect not run_command("career", input: "next\n").stdout.contains("Accepted for week 9")
   })
 }
 

@@ -1,8 +1,10 @@
 import ./coaching { Coach }
 import ./body { Condition }
 import ./calendar { Week }
+import ./travel { Style }
 import ./helpers {
-  for_each_week, injured_career, new_career, overworked_career, play_weeks, reply_to, section_text,
+  for_each_week, injured_career, new_career, overworked_career, play_weeks, reply_to, screens,
+  section_text,
 }
 
 // Returns the reply to the last line.
@@ -398,4 +400,46 @@ test "a finished career refuses undo" {
 test "help lists undo after next" {
   expect after(["help"])
     .contains("you're needed\nundo                        take back your last command\nstatus ")
+}
+
+type Move = step(Step) | goal(Ahead, Letter) | drop_goal | travel(Style) | undo
+type Moves = List<Move> where it.size <= 30
+
+test "whatever is typed and undone, the game goes on as if only the rest had been typed" (
+  moves: Moves,
+) {
+  set_time_limit(120s)
+  var start = new_career
+  for line in ["enter 3e 4d 5a", "next"] { _ = respond(edit start, line) }
+
+  // `kept` has the accepted lines that haven't been undone, and the first `settled` can't be.
+  var career = copy start, kept = List<Text>(), settled = 0
+  for move in moves + [Move.undo] {
+    if career.ending() is not none { break }
+    now = calendar.number_of(career.week())
+    line = match move {
+      :step(step) => typed(step, now)
+      :goal(ahead, letter) => "goal {now + ahead}{Char(letter)}"
+      :drop_goal => "goal none"
+      :travel(style) => "travel {style.name}"
+      :undo => "undo"
+    }
+
+    orders_before = career.journal.size
+    reply = respond(edit career, line).text
+    if move == :undo {
+      expect reply.starts_with("Undone.\n") == (kept.size > settled)
+      if kept.size > settled { _ = kept.pop() }
+    } else if career.journal.size > orders_before {
+      kept.push(line)
+      if move is :step(:next | :withdraw(0 | 1)) { settled = kept.size }
+    }
+  }
+
+  var plain = start
+  for line in kept { _ = respond(edit plain, line) }
+  expect career.journal == plain.journal and screens(career) == screens(plain)
+  for _ in 0..3 {
+    expect respond(edit career, "next").text == respond(edit plain, "next").text
+  }
 }
