@@ -79,6 +79,11 @@ Each proof is about what the game works out. That a screen prints it correctly i
   today, whichever way a tie went. Setting or dropping a goal changes no result, entry or cash, and a
   goal stays until it's replaced or dropped, or its entries close. Which events, draws and cut they
   use, the totals and ranks that they forecast, the "Enough" lines and the verdict are only tested.
+- **Undo.** Undoing an order leaves the very same career as before it, including the orders that get
+  saved and what can be undone next. Any order that's taken can be undone, except playing a week or
+  leaving an entry list, and after those nothing can. An undo never changes the date, the rankings, a
+  closed list or the last statement, and one that's refused changes nothing. That each command is one
+  order, the replies, and undoing after a resume are only tested.
 - **Injuries.** A week's end only injures a player who already had an ache, and played that week.
   Working out who played is only tested.
 
@@ -89,6 +94,7 @@ of one season that has titles and injuries, against figures that the tests work 
 The cash in `plan` is checked by playing the plans out, and so is the bulletin's warning that an
 injury rules out a week that you've been accepted for. The totals in `worth` and `goal` are checked
 by playing a season's events out, and a season has to go the same with them as without.
+A game with `undo` typed at random has to go the same as one without the commands that were undone.
 Saves from earlier builds have to load, even with orders that are now refused, and a refused
 command has to leave the save as it was. One script plays all ten seasons through the built program.
 

@@ -91,6 +91,15 @@ pub type Career {
   // A goal never outlasts its entries.
   claim if @goal is some(goal) { goal.week >= @tour.week() + 2 }
 
+  // Both will still hold after an undo.
+  claim every before in @checkpoints {
+    before.account.opening == @account.opening
+      and if before.goal is some(goal) { goal.week >= @tour.week() + 2 }
+  }
+
+  // Every checkpoint has its order.
+  claim @checkpoints.size <= @journal.size
+
 pub fn Career.new(seed: u64) -> Career {
   var world = Tour.new(seed, tour_size)
   for _ in 0..first_week { world.play_week(none) }
@@ -193,6 +202,7 @@ pub fn Career.obey(edit self, order: Order, is_replay: Bool = false) fails Refus
 
   if @ending() is not none { fail Refusal.career_over }
   checkpoint = if @is_final(order) { none } else { @checkpoint() }
+  if checkpoint is none { @checkpoints.clear() }
   match order {
     :enter(choices) => @enter(choices, is_replay)
     :withdraw(number) => @withdraw(number)
@@ -205,7 +215,7 @@ pub fn Career.obey(edit self, order: Order, is_replay: Bool = false) fails Refus
   }
 
   @journal.push(order)
-  if checkpoint is some(before) { @checkpoints.push(before) } else { @checkpoints.clear() }
+  if checkpoint is some(before) { @checkpoints.push(before) }
 }
 
 // Whether an order, and so every one before it, can't be undone. Playing a week shows who has
@@ -231,6 +241,12 @@ fn Career.checkpoint(self) -> Checkpoint {
 
 // Takes back the last order, and returns it.
 pub fn Career.undo(edit self) -> Order fails Refusal {
+  // An undo that's refused changes nothing.
+  claim if fails { identical(self, old self) }
+
+  // No undo reopens a week, takes back a statement, or puts anyone on a list or off one.
+  claim @tour.differs_only_in_players(old @tour) and @report == old @report
+
   if @ending() is not none { fail Refusal.career_over }
   before = @checkpoints.pop() else fail Refusal.nothing_to_undo
   @account = before.account
@@ -240,6 +256,21 @@ pub fn Career.undo(edit self) -> Order fails Refusal {
   @plans = before.plans
   @goal = before.goal
   @journal.pop() else panic("every checkpoint has its order")
+}
+
+// Nothing calls this, which is here for its claim. An order that's obeyed can be undone, unless it
+// plays a week or takes the player off an entry list. That leaves the very same career, down to its
+// journal and what can be undone next.
+pub fn undo_reverses(start: Career, order: Order, is_replay: Bool) -> ProofOnly<Bool> {
+  claim result
+
+  var career = copy start
+  career.obey(order, is_replay) catch _ { return proof_only(identical(career, start)) }
+  leaves_list =
+    order is :withdraw(number) and start.accepted_in(start.week_numbered(number)) is not none
+  must_stand = order == :play_week or leaves_list
+  undone = career.undo() catch _ { return proof_only(must_stand) }
+  proof_only(not must_stand and undone == order and identical(career, start))
 }
 
 // Whether this career is one week on from `before`.
@@ -398,6 +429,7 @@ fn Itinerary.effort(self) -> Effort {
 }
 
 fn Career.play_week(edit self) {
+  require @checkpoints.is_empty()
   claim @follows_week(old self)
 
   week = @week()

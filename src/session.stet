@@ -113,6 +113,9 @@ fn schedule(edit career: Career, ranges: [WeekRange], activity: Activity) -> Tex
 }
 
 fn carry_out(edit career: Career, order: Order) -> Text {
+  // This is most of the proof of `respond`'s claim, which is slow without it.
+  claim Tour.play_week.calls.size == career.week() - (old career).week()
+
   cash_before = career.account.balance
   career.obey(order) catch refusal { return refusal_text(career, refusal) + "\n" }
   text = confirmation(career, order)

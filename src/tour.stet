@@ -135,6 +135,11 @@ pub spec fn Tour.at_most_withdrew(self, player: PlayerId, before: Tour) -> Bool 
   }
 }
 
+// Whether the date, rankings, cuts, lists, results and luck to come are all as they were `before`.
+pub spec fn Tour.differs_only_in_players(self, before: Tour) -> Bool {
+  identical(self, Tour { ..before, players: @players })
+}
+
 // Closes the entries that are due, plays this week's tournaments and publishes the next rankings.
 pub fn Tour.play_week(edit self, managed: Instructions?) {
   claim @week() == (old self).week() + 1
