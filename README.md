@@ -81,9 +81,9 @@ Each proof is about what the game works out. That a screen prints it correctly i
   use, the totals and ranks that they forecast, the "Enough" lines and the verdict are only tested.
 - **Undo.** Undoing an order leaves the very same career as before it, including the orders that get
   saved and what can be undone next. Any order that's taken can be undone, except playing a week or
-  leaving an entry list, and after those nothing can. An undo never changes the date, the rankings, a
-  closed list or the last statement, and one that's refused changes nothing. That each command is one
-  order, the replies, and undoing after a resume are only tested.
+  leaving an entry list, which also puts every earlier order out of reach. An undo never changes the
+  date, the rankings, a closed list or the last statement, and one that's refused changes nothing.
+  Which commands become orders, the replies, and undoing after a resume are only tested.
 - **Injuries.** A week's end only injures a player who already had an ache, and played that week.
   Working out who played is only tested.
 
