@@ -42,50 +42,50 @@ it works after you quit and resume. There's no redo. It can't take back `next`, 
 the deadline, or anything that came before one of those.
 
 ## What's proved
-Each proof is about what the game works out. That a screen prints it correctly is only tested.
+Each proof is about what the game works out. Reading what you type, printing the answer, and saving
+and resuming are only tested, for every rule here.
 
-- **Points.** A player's points are exactly the total of the best 18 results on their record from
-  the last 52 weeks, and the published rankings are never stale. Each week, a record gains just what
-  was earned: the event that accepted the player, the round that they lost in or the title, and that
-  round's points. Only a rival's record can be wiped, and only at a season's end. The tables of
-  points, the name of each round, and which rivals retire are only tested.
-- **Order.** Everyone is ranked once, and never below a player with fewer points. A tie goes to the
-  best single result, then to fewer events, then to the lower id, so it never goes in a circle.
-- **Entry.** Lists close two weeks ahead, on that Monday's rankings. Going down them, each player
+- **Points.** A player's points are always exactly the total of their best 18 results from the last
+  52 weeks. Each week adds just the result that they earned, with the points for the round that they
+  reached. Only a rival's results can be wiped, and only at a season's end. The tables of points, the
+  name of each round, and which rivals retire are only tested.
+- **Rankings.** Everyone is ranked once, and never below a player with fewer points. A tie goes to
+  the best single result, then to fewer events, then to a fixed order of the players.
+- **Entry.** Lists close two weeks ahead, on that Monday's rankings. From the top down, each player
   gets the first of their choices that still has room, and no list is overfilled. Your choices are
-  the ones in your plan. Turning what you type into that plan is only tested, and so is what the
-  rivals ask for.
-- **After the deadline.** A list keeps its order until it's played. Nobody joins it, and only an
-  injury or an order of yours takes anyone off. The rule of entry is proved for the deadline alone,
-  since a withdrawal can then move a qualifier up (see NOTES.md).
-- **Cuts.** A published cut is the ranking of the last player in at the deadline, and your distance
-  from the main draw is exact.
-- **Draws.** In a week, a player finishes once in the tournament that accepted them, and in no
-  other. The top of a list skips qualifying, and the rest only reach the main draw as qualifiers. A
-  tournament with any entrants has one champion, who lost no match. Every other entrant lost exactly
-  one, and played no more after it. Seeding, byes and scores are only tested.
+  the ones in your plan. What the rivals choose is only tested.
+- **After the deadline.** A list keeps its order until it's played, and nobody joins it. Only an
+  injury or your own `withdraw` takes anyone off. A qualifier can then move into the main draw, even
+  one who's ranked below a player who was turned down.
+- **Cuts.** A published cut is the ranking of the last player in at the deadline. The number of
+  places that you are from the main draw is exact.
+- **Draws.** Each week, a player plays only in the tournament whose list they're on, and gets one
+  result. The top of the list skips qualifying, and the rest have to qualify. A tournament with any
+  entrants has one champion, who lost no match. Everyone else lost exactly one, and played no more
+  after it. Seeding, byes and scores are only tested.
 - **Cash.** Each week's statement starts where the last one ended and ends at your balance, and its
-  lines explain the whole difference. The amounts are only tested.
-- **Hidden entries.** A week that can still be entered has no list yet, its cuts only change when
-  its entries close, and no reply plays a copy of the tour ahead to find out. That `calendar` picks
-  the right week's cuts is only tested.
-- **Orders.** An order that's refused changes nothing. An entry is never taken if it lists a choice
-  twice, or if it's new and names a week that your injury rules out. A range such as `rest 50-2`
-  changes nothing unless it has 13 weeks at most, and its second week has been played this season.
-  Reading the ranges, which weeks an injury rules out, the other refusals, and that a good order is
-  taken are only tested.
-- **Worth and goals.** If you finish as `worth` or `goal` supposed, from the same draw, you earn just
-  the points that it supposed. The points that a cut "takes" are the fewest that would rank that high
-  today, whichever way a tie went. Setting or dropping a goal changes no result, entry or cash, and a
-  goal stays until it's replaced or dropped, or its entries close. Which events, draws and cut they
-  use, the totals and ranks that they forecast, the "Enough" lines and the verdict are only tested.
-- **Undo.** Undoing an order leaves the very same career as before it, including the orders that get
-  saved and what can be undone next. Any order that's taken can be undone, except playing a week or
-  leaving an entry list, which also puts every earlier order out of reach. An undo never changes the
-  date, the rankings, a closed list or the last statement, and one that's refused changes nothing.
-  Which commands become orders, the replies, and undoing after a resume are only tested.
-- **Injuries.** A week's end only injures a player who already had an ache, and played that week.
-  Working out who played is only tested.
+  lines explain the whole difference. That each charge and prize is the right amount is only tested.
+- **Hidden entries.** You can't see who has entered while you can still enter. The week has no list
+  or new cuts until its entries close, and no command plays ahead in secret to find them out. That
+  `calendar` shows the right week's cuts is only tested.
+- **Refused commands.** A command that's refused changes nothing. `enter` is refused if it lists a
+  choice twice, or names a week that your injury rules out. A range that runs into next season, such
+  as `rest 50-2`, is refused if it has more than 13 weeks, or if its last week has yet to be played
+  this season. Which weeks an injury rules out, the other refusals, and that a good command is
+  accepted are only tested.
+- **Worth.** If you start in the draw that `worth` or `goal` supposed, and finish as it supposed, you
+  earn just the points that it supposed. Which draw it picks, and the totals and ranks that it
+  forecasts, are only tested.
+- **Goals.** The points that a cut "takes" are the fewest that would rank that high today, whichever
+  way a tie went. Setting or dropping a goal changes no result, entry or cash. A goal stays until you
+  replace, drop or undo it, or its entries close. Which cut and events it uses, the points that
+  you'll have left, the "Enough" lines, and whether it says that you made the cut are only tested.
+- **Undo.** `undo` leaves your career exactly as it was before your last change, and you can keep
+  going back. Any change can be undone, except playing a week or withdrawing after the deadline, and
+  those also make everything before them final. `undo` never changes the date, the rankings, a closed
+  list or the last statement.
+- **Injuries.** A week only ends in an injury for a player who already had an ache, and played that
+  week. Working out who played is only tested.
 
 ## What's only tested
 The rest is only tested: the calendar, forecasts, coaching, travel, fatigue, when `next` stops, how a
