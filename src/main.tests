@@ -1,7 +1,7 @@
 // These tests run the real main on a simulated machine.
 import server/scenarios {
-  CommandResult, becomes_true, read_file, read_file_bytes, run_command, set_disk_fault,
-  start_command, write_file,
+  CommandResult, HostProcess, becomes_true, read_file, read_file_bytes, remove_file, run_command,
+  set_disk_fault, start_command, write_file,
 }
 
 fn with_game(scene: fn()) {
@@ -165,6 +165,26 @@ test "a week that can't be saved isn't shown, and the old save survives" with sc
     game = run_command("career", input: "next\n")
     expect game.exit_code == 1 and not game.stdout.contains("== Season 1, week 1")
     expect read_file_bytes("career") == saved
+  })
+}
+
+// Starts a game that saves to "career", and waits until it has played a week.
+fn game_in_week_2() -> HostProcess {
+  game = start_command("career --seed 1")
+  game.type_text("next\n")
+  expect becomes_true(1m, () => game.stdout().contains("It's Monday of week 2."))
+  game
+}
+
+test "a save that's deleted in play is silently written again" with scenarios {
+  set_time_limit(120s)
+  with_game(() => {
+    game = game_in_week_2()
+    remove_file("career")
+    game.type_text("next\nquit\n")
+    expect game.wait_for_exit(1m) == 0 and game.stderr() == ""
+    expect game.stdout() == run_command("undisturbed --seed 1", input: "next\nnext\n").stdout
+    expect read_file_bytes("career") == read_file_bytes("undisturbed")
   })
 }
 
