@@ -3,6 +3,7 @@ import server/scenarios {
   CommandResult, HostProcess, becomes_true, read_file, read_file_bytes, remove_file, run_command,
   set_disk_fault, start_command, write_file,
 }
+import ./commands { Verb }
 
 fn with_game(scene: fn()) {
   scenarios.run(main, autostart: false, files: [("notes", "hello")], scene)
@@ -185,6 +186,40 @@ test "a save that's deleted in play is silently written again" with scenarios {
     expect game.wait_for_exit(1m) == 0 and game.stderr() == ""
     expect game.stdout() == run_command("undisturbed --seed 1", input: "next\nnext\n").stdout
     expect read_file_bytes("career") == read_file_bytes("undisturbed")
+  })
+}
+
+test "whatever is typed, and however the game is left, a missing save comes back" with scenarios {
+  set_time_limit(120s)
+  with_game(() => {
+    game = game_in_week_2()
+    saved = read_file_bytes("career")
+
+    // On its own, each of these verbs only shows something, or is refused.
+    verbs = Verb.all.filter(verb => verb is not :next | :quit).map(verb => "{verb.name}")
+    for line in verbs + ["", "nonsense", "enter 3a"] {
+      remove_file("career")
+      game.type_text("{line}\n")
+      expect becomes_true(1m, () => read_file_bytes("career") == saved)
+    }
+
+    remove_file("career")
+    if each(true, false) { game.type_text("quit\n") } else { game.close_input() }
+    expect game.wait_for_exit(1m) == 0 and game.stderr() == ""
+    expect read_file_bytes("career") == saved
+  })
+}
+
+test "a missing save that can't be written again stops the game, and says why" with scenarios {
+  set_time_limit(120s)
+  with_game(() => {
+    game = game_in_week_2()
+    shown = game.stdout()
+    remove_file("career")
+    set_disk_fault(:full)
+    game.type_text(each("next\n", "status\n", "quit\n"))
+    expect game.wait_for_exit(1m) == 1 and game.stdout() == shown
+    expect game.stderr() == "points: {io.error("career", :full)}\n"
   })
 }
 
