@@ -86,3 +86,5 @@
   simulation spoils old saves. One whose points or cash come out differently is refused.
 - An order that's undone leaves the save. Those in an earlier build's save can be undone too.
 - If two games share a file, the one that finds it changed stops without saving.
+- A missing save is silently written again after any line, even one that's blank or refused, and at
+  the end of the input. If that fails, the game stops with the disk's reason. It makes no folders.

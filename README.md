@@ -12,6 +12,8 @@ Build it with `stet build`, and then:
     tmp/main my-career    # saves after every command, and resumes if the file is there
     tmp/main --seed 1     # a repeatable tour, not saved
 
+If the file goes missing while you play, your next command writes it again, even if that's `quit`.
+
 Type one command on each line. `help` lists them and `rules` explains the game. This opening hires a
 coach, trains for two weeks and goes to Australia:
 

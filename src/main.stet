@@ -24,8 +24,10 @@ fn play(options: Options) {
     if edit file is some(opened) { opened.save(career) }
     io.write_stdout(reply.text)
     if reply.is_last { return }
-    line = input.read_line() else return
-    reply = session.respond(edit career, line.utf8_lossy())
+
+    // The end of the input counts as `quit`, so that it too brings back a missing save.
+    line = input.read_line()?.utf8_lossy() else "quit"
+    reply = session.respond(edit career, line)
   }
 }
 

@@ -45,7 +45,8 @@ pub fn SaveFile.load(self, seed: u64?) -> Career? {
   career
 }
 
-// Writes the career if it has changed, but never over what another run has saved meanwhile.
+// Writes the career if it has changed or its file has gone, but never over what another run has
+// saved meanwhile.
 pub fn SaveFile.save(edit self, career: Career) {
   contents = bytes.encode(Saved {
     seed: career.seed,
@@ -54,12 +55,15 @@ pub fn SaveFile.save(edit self, career: Career) {
     cash: career.account.balance,
   })
 
-  if contents == @contents { return }
+  if contents == @contents and not @is_missing() { return }
 
   io.update(@path, found => {
-    if found != @contents { fail Problem.changed }
+    if found is not none and found != @contents { fail Problem.changed }
     contents
   })
 
   @contents = contents
 }
+
+// A link that leads nowhere holds no career, and nor does a folder.
+fn SaveFile.is_missing(self) -> Bool { io.stat(@path)?.kind is none | some(:folder) }
