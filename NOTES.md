@@ -1,11 +1,7 @@
 # Notes
 
 ## Open questions
-- Should `undo` take back a withdrawal after the deadline, and return its fine? It doesn't, since the
-  player would join a list that has closed, against rule 3. To allow it, that rule needs an exception.
-- Should `undo` ever take back `next`? It doesn't, since I could see who has entered and then change my
-  entry (rule 7), and cash that a bulletin has listed would come back unlisted (rule 6). Only the
-  second holds in weeks 48 to 52, when no entries close.
+None.
 
 ## Rules that must always hold
 1. My points are exactly the total of my best 18 results from the last 52 weeks.
@@ -75,8 +71,9 @@
   the first of: a new ache or injury, a week whose every choice was turned down, an overdraft, the
   deadline of a goal that says it hasn't been entered, and a deadline with nothing planned. It
   doesn't stop for a goal whose week an injury rules out.
-- `undo` goes back as far as the last week played or the last withdrawal from an entry list, fined or
-  not. There it says "There's nothing to undo.", and doesn't pass on to an earlier command.
+- `undo` goes back as far as the last week played, even in weeks 48 to 52, or the last withdrawal from
+  an entry list, fined or not. There it says "There's nothing to undo.", and doesn't pass on to an
+  earlier command.
 - A finished career refuses `undo`, though a mistake of usage comes first.
 - The player retires at 34. The career ends sooner if a week ends more than $4,000 overdrawn.
 - In the last season, weeks after the retirement can still be planned, though they're never played.
