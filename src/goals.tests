@@ -195,6 +195,12 @@ test "only a week's first choice counts, or once it has closed, the event that t
     == "Your plans can't make that up."
 }
 
+test "an event that the calendar says is out of reach can't help" {
+  expect ways_after(new_career, ["enter 11a", "goal 22a!"]) == "Your plans can't make that up."
+  expect ways_after(new_career, ["enter 5a! 5a 11a 11c", "goal 22a!"])
+    == "Enough alone: R16 at Melbourne. Enough together: R16 in each of your 2 events."
+}
+
 test "an event that an injury rules out can't help" {
   expect ways_after(Career.new(4), ["enter 3e 4d 5a 6b 7c", "next 3", "goal 9a"])
     == "Enough alone: R32 at Melbourne, W at Launceston. Enough together: R32 in each of your 3 events."

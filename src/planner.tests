@@ -1,6 +1,8 @@
 import ./coaching { Coach }
 import ./entries { Wish }
-import ./helpers { choice, flat, for_each_week, new_career, overworked_career, play_weeks }
+import ./helpers {
+  choice, flat, for_each_week, new_career, overworked_career, play_weeks, reply_to,
+}
 import ./orders { Activity, Choice }
 import ./travel { Style }
 
@@ -271,4 +273,28 @@ test "for a closed week, the calendar has the place that's held, or that enterin
 
     expect printed_prospects(after, week) == won
   })
+}
+
+// Returns a week's row in the plan of a new career, after this command.
+fn planned_row(command: Str, number: WeekNumber) -> Text {
+  flat(reply_to(new_career, [command, "plan"]).lines()[number])
+}
+
+test planned_row {
+  "enter 5a!", 5    => "5 rest at home (5a! unlikely) -$350 $1,250"
+  "enter 5a!", 6    => "6 rest at home (no plans) -$350 $900"
+  "enter 5a! 5c", 5 => "5 entering Cherbourg (5a! 5c) -$166 $1,434"
+  "enter 5a! 5c", 6 => "6 rest at home (no plans) -$466 $968"
+  "enter 5a! 5a", 5 => "5 entering Melbourne (5a! 5a) $3,662 $5,262"
+  "enter 11a", 11   => "11 rest at home (11a unlikely) -$350 -$850"
+  "enter 6a 6b!", 6 => "6 rest at home (6a 6b! unlikely) -$350 $900"
+}
+
+test "the calendar's fares are from home after a week whose choices are all unlikely" {
+  expect reply_to(new_career, ["enter 5a!", "calendar 6"]) == calendar_page(new_career, [6])
+}
+
+test "the plan says what its money supposes" {
+  expect plan_page(new_career)
+    .ends_with("\nThe money supposes that last year's cuts hold, and you lose each first match.\n")
 }
