@@ -92,6 +92,13 @@ fn target_of(career: Career, goal: Goal) -> Target? {
 
 // Returns the tournaments in the plan whose points would arrive in time.
 fn planned_starts(career: Career, goal: Goal) -> List<Start> {
+  // A goal only counts on a place that the calendar gives, and in the draw that it gives.
+  claim every start in result {
+    if planner.prospect_in(career, start.week, start.event) returns prospect {
+      prospect == if start.is_direct { :direct } else { :qualify }
+    }
+  }
+
   var starts = List<Start>()
   for week in career.week()..goal.deadline() {
     :tournament(event) = career.engagement(week) else continue

@@ -103,6 +103,11 @@ pub fn is_planned_direct(career: Career, week: Week, event: Size) -> Bool {
 
 // Returns what the week leaves in the bank, if the player loses their first match.
 fn worst_income(career: Career, week: Week, itinerary: Itinerary) -> Int {
+  // No prize is counted from an event that the calendar says is out of reach.
+  proved require if itinerary.engagement is :tournament(event) {
+    prospect_in(career, week, event) != :out
+  }
+
   bills = itinerary.lines.sum(line => line.amount)
   :tournament(event) = itinerary.engagement else return bills
   tier = events_in(week)[event].tier

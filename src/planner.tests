@@ -298,3 +298,47 @@ test "the plan says what its money supposes" {
   expect plan_page(new_career)
     .ends_with("\nThe money supposes that last year's cuts hold, and you lose each first match.\n")
 }
+
+// Every week of the season has at least five events.
+type Wishes = List<Wish> where 1 <= it.size <= 5 and it.all(wish => wish.event < 5)
+type Ahead = Int where 2 <= it <= 6
+
+test "whatever is entered, the plan has the first choice that the calendar allows, or home" (
+  drawn: Wishes,
+  ahead: Ahead,
+) {
+  set_time_limit(120s)
+  wishes = Set.of(drawn).keys()
+  for_each_week((today, _) => {
+    week = today.week() + ahead
+    if events_in(week).is_empty() { return }
+
+    // As a replay, this also stands for an entry that was made before an injury.
+    var career = copy today
+    career.obey(:enter(wishes.map(wish => Choice { week: number_of(week), wish })), is_replay: true)
+    you = printed_prospects(career, week)
+    allowed = wishes.first_where(wish => {
+      you[wish.event] == "direct" or (you[wish.event] == "qualify" and not wish.direct_only)
+    })
+
+    codes = wishes.map(wish => code_of(week, wish.event) + if wish.direct_only { "!" } else { "" })
+    var text = "rest at home ({codes.join(" ")} unlikely)", prize = 0
+    var place = Location { country: :britain, town: none }
+    if career.is_injured_in(week) {
+      text = "rest at home (injured)"
+    } else if allowed is some(wish) {
+      event = events_in(week)[wish.event]
+      text = "entering {event.town} ({codes.join(" ")})"
+      stage = if you[wish.event] == "direct" { first_round(event.tier) } else { :qualifying_1 }
+      prize = event.tier.prize(stage)
+      place = travel.venue(event)
+    }
+
+    page = plan_page(career)
+    row = page.lines()[ahead + 1]
+    trip = career.trip(location_before(career, week), place)
+    expect row.contains("  {text}  ")
+    expect printed_money(row)[0] == prize - trip.fare - trip.hotel - 350
+    expect location_before(career, week + 1) == place
+  })
+}
