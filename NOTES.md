@@ -20,6 +20,7 @@ None.
     points turn out just as it said.
 12. Neither `worth` nor `goal` changes any result, entry or cash.
 13. Once a command is undone, every screen and every later week is just as if I had never typed it.
+14. `plan` and `goal` never count on a place that `calendar` says I wouldn't get.
 
 ## Other rules
 - Every result from the last 52 weeks is eligible, the best 18 count, and no event is compulsory.
@@ -50,8 +51,11 @@ None.
 - A coach's signing fee is four weeks' pay, and has to be in hand. A traveling coach doubles fares.
 - The league pays $300 and $3 a point, up to $1,500. With no points, that's less than the rent.
   `plan` counts each week's fee on the points that will be left by then, if no more are won.
-- Until a week's entries close, `plan` guesses between the main draw and qualifying from last year's
-  cut and today's ranking. A first choice with a `!` always counts as the main draw.
+- Until a week's entries close, `plan` supposes the first choice that `calendar`'s You column allows,
+  from the draw that it gives. A `!` needs "direct", and any other choice "direct" or "qualify". With
+  none allowed, it supposes a week at home, and lists every choice before "unlikely". A week that an
+  injury rules out lists none. `calendar`'s fares follow `plan`, but `enter`'s reply and "Ahead" show
+  the choices as typed.
 - `worth` takes any event, closed or not. Its rows start in the main draw after a `!`, or if
   `calendar` says "direct". Otherwise they start in qualifying, and the main draw's rounds include
   the qualifier's bonus. Rank puts that Monday's record among the others' of today, with tie-breaks.

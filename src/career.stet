@@ -372,7 +372,12 @@ pub fn Career.is_injured_in(self, week: Week) -> Bool {
   @player().body.condition is :injured(_, weeks_out) and week < @week() + weeks_out
 }
 
-// For a week whose entries are still open, this supposes that the first choice is accepted.
+// Returns a week's choices while they wait for its deadline, unless an injury rules the week out.
+pub fn Career.pending_wishes(self, week: Week) -> List<Wish> {
+  if @is_open(week) and not @is_injured_in(week) { @wishes_for(week) } else { [] }
+}
+
+// An entry only counts here once it has been accepted.
 pub fn Career.engagement(self, week: Week) -> Engagement {
   if @is_injured_in(week) {
     base = if @plans.get(week) is some(:off(activity)) { base_of(activity) } else { :home }
@@ -380,11 +385,7 @@ pub fn Career.engagement(self, week: Week) -> Engagement {
   }
 
   if @accepted_in(week) is some(event) { return :tournament(event) }
-  match @plans.get(week) {
-    some(:enter(wishes)) if @is_open(week) => :tournament(wishes[0].event)
-    some(:off(activity)) => :off(activity)
-    else => :off(:rest(:home))
-  }
+  :off(if @plans.get(week) is some(:off(activity)) { activity } else { :rest(:home) })
 }
 
 pub fn Career.trip(self, from: Location, to: Location) -> Trip {
@@ -400,8 +401,7 @@ table base_of(activity: Activity) -> Base {
 // Where a week is spent, how the player gets there, and what it all costs, before any prize money.
 pub data Itinerary { engagement: Engagement, location: Location, trip: Trip, lines: List<Line> }
 
-pub fn Career.itinerary(self, week: Week, from: Location) -> Itinerary {
-  engagement = @engagement(week)
+pub fn Career.itinerary(self, week: Week, engagement: Engagement, from: Location) -> Itinerary {
   location = match engagement {
     :tournament(event) => travel.venue(events_in(week)[event])
     :off(activity) if base_of(activity) == :away => from
@@ -439,7 +439,7 @@ fn Career.play_week(edit self) {
   next_event = @accepted_in(week + 1)
   closed_goal = if @goal?.deadline() == week { @goal.take() } else { none }
 
-  itinerary = @itinerary(week, @location)
+  itinerary = @itinerary(week, @engagement(week), @location)
   @location = itinerary.location
   @tour.players[@id].body.tire(itinerary.trip.fatigue)
   coaching.fade(edit @tour.players[@id])

@@ -103,7 +103,7 @@ test "an injury takes the player off the list, at no cost" {
 
 test "a coach takes a signing fee, a wage and a seat on the plane" {
   var career = accepted_in_canberra()
-  fare_alone = career.itinerary(first_week + 2, career.location).trip.fare
+  fare_alone = career.itinerary(first_week + 2, :tournament(4), career.location).trip.fare
   expect career.obey(:hire(:touring)) fails :cannot_afford(:touring)
   career.account.post(Line { item: :prize, amount: 1000 })
   career.obey(:hire(:touring))
@@ -170,8 +170,11 @@ test "the league pays $300 and $3 a point, up to $1,500" {
   dominate(edit career, 5)
   career.obey(:schedule([8], :league))
   expect career.points() > 2000 and career.league_fee(career.week()) == 1500
-  expect career.itinerary(first_week + 7, career.location).lines[0]
-    == Line { item: :league, amount: 1500 }
+  expect career.itinerary(
+    first_week + 7,
+    career.engagement(first_week + 7),
+    career.location,
+  ).lines[0] == Line { item: :league, amount: 1500 }
 }
 
 test "a qualifier who wins a major has its points, its bonus and its prize" {

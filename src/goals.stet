@@ -32,13 +32,7 @@ pub fn last_call(career: Career) -> Text? {
 fn verdict(career: Career, goal: Goal) -> Text {
   lists = career.tour.entries_for(goal.week) else panic("the goal's entries have just closed")
   rank = ordinal(lists.rank_of(career.id))
-  is_reached = match planner.prospect_in(career, goal.week, goal.wish.event) {
-    :direct => true
-    :qualify => not goal.wish.direct_only
-    :out => false
-  }
-
-  if is_reached {
+  if planner.prospect_in(career, goal.week, goal.wish.event).allows(goal.wish) {
     "Reached: {rank} was good enough for {aim_text(goal)}."
   } else {
     "Missed: {rank} wasn't good enough for {aim_text(goal)}."
@@ -101,7 +95,7 @@ fn planned_starts(career: Career, goal: Goal) -> List<Start> {
 
   var starts = List<Start>()
   for week in career.week()..goal.deadline() {
-    :tournament(event) = career.engagement(week) else continue
+    :tournament(event) = planner.planned_engagement(career, week) else continue
     starts.push(Start { week, event, is_direct: planner.is_planned_direct(career, week, event) })
   }
 

@@ -157,9 +157,8 @@ test "a goal that's short gives each event's lowest finish, and the lowest for t
     Goal      Aiming for the main draw at Paris (22a). Entries close in week 20.
               Last year's cut was 121st, which takes 368 today. You'll have 143
               left, or 225 too few.
-              Enough alone: R16 at Melbourne, SF at Rio de Janeiro, SF at Indian
-              Wells.
-              Enough together: R32 in each of your 5 events.
+              Enough alone: R16 at Melbourne.
+              Enough together: R16 in each of your 3 events.
               You haven't entered it yet.
 
     """
@@ -171,10 +170,10 @@ fn ways_after(career: Career, lines: [Str]) -> Text {
   rest.trim_suffix(" You haven't entered it yet.")
 }
 
-test "an entry with a ! has no qualifier's bonus, and one in the deadline's week is too late" {
-  expect ways_after(new_career, ["enter 3e 4d 5a 9a! 11a 20a", "goal 22a!"])
-    == "Enough alone: R16 at Melbourne, F at Rio de Janeiro, SF at Indian Wells. "
-      + "Enough together: R16 in each of your 5 events."
+test "an entry with a ! has to look direct, and one in the deadline's week is too late" {
+  entries = each("enter 3e 4d 5a 9a! 11a 20a", "enter 3e! 4d 5a 6b! 20e")
+  expect ways_after(new_career, [entries, "goal 22a!"])
+    == "Enough alone: R16 at Melbourne. Enough together: R16 in each of your 3 events."
 }
 
 test "either line is left out if it has no answer" {
@@ -187,7 +186,7 @@ test "either line is left out if it has no answer" {
     == "Enough alone: QF at Quimper, QF at Bendigo. Enough together: QF in each of your 2 events."
 }
 
-test "only a week's first choice counts, or once it has closed, the event that took the player" {
+test "only a week's first likely choice counts, or once it's closed, the one that took the player" {
   expect ways_after(new_career, ["enter 5d 5a", "goal 22a!"]) == "Your plans can't make that up."
   expect ways_after(new_career, ["enter 3a 3e", "goal 6b!"]).ends_with(" at Brisbane.")
   expect ways_after(new_career, ["enter 3a 3e", "next", "goal 6b!"]).ends_with(" at Canberra.")
@@ -262,7 +261,9 @@ test "an event that's played out makes a goal's points just if it goes as far as
         takes = number_after(text, "takes ") else continue
         if result.points == 0 { expect number_after(text, "You'll have ") == later.points() }
         has_enough = later.points() >= takes
-        if finish_after(text, "Enough alone: ") is some(lowest) {
+        if planner.prospect_in(planned, week, event) == :out {
+          expect cut_lines(planned, goal) == cut_lines(today, goal)
+        } else if finish_after(text, "Enough alone: ") is some(lowest) {
           expect has_enough == (Int(result.stage) <= Int(lowest))
           seen.add((lowest, has_enough))
         } else {

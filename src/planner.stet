@@ -1,8 +1,9 @@
 // The screens for planning ahead: the calendar, and what the current plans will cost.
 import unicode
 import ./calendar { Week, WeekNumber, code_of, events_in, number_of, weeks_in_year }
-import ./career { Career, Itinerary }
+import ./career { Career, Engagement, Itinerary }
 import ./defense
+import ./entries { Wish }
 import ./money { dollars }
 import ./tiers { first_round }
 import ./tour { Cut, deadline_weeks }
@@ -15,7 +16,10 @@ const least_plan_weeks = 8
 // Returns where the current plans put the player just before a week.
 fn location_before(career: Career, week: Week) -> Location {
   var location = career.location
-  for each in career.week()..week { location = career.itinerary(each, location).location }
+  for each in career.week()..week {
+    location = planned_itinerary(career, each, location).location
+  }
+
   location
 }
 
@@ -76,6 +80,14 @@ pub fn cut_text(rank: Int?) -> Text {
 
 pub type Prospect = direct | qualify | out
 
+pub fn Prospect.allows(self, wish: Wish) -> Bool {
+  match self {
+    :direct => true
+    :qualify => not wish.direct_only
+    :out => false
+  }
+}
+
 fn prospect(cut: Cut, rank: Int) -> Prospect {
   if rank <= (cut.direct else rank) { return :direct }
   if rank <= (cut.qualifying else rank) { :qualify } else { :out }
@@ -95,10 +107,20 @@ pub fn latest_cut(career: Career, week: Week, event: Size) -> Cut {
   career.tour.latest_cut(week, event) else panic("every event was played last year")
 }
 
+// Until a week's entries close, the plan supposes the first choice that the calendar allows.
+pub fn planned_engagement(career: Career, week: Week) -> Engagement {
+  likely = career.pending_wishes(week)
+    .first_where(wish => prospect_in(career, week, wish.event).allows(wish))
+  if likely is some(wish) { :tournament(wish.event) } else { career.engagement(week) }
+}
+
+fn planned_itinerary(career: Career, week: Week, from: Location) -> Itinerary {
+  career.itinerary(week, planned_engagement(career, week), from)
+}
+
 // Whether the plan supposes that the player starts a week's tournament in the main draw.
 pub fn is_planned_direct(career: Career, week: Week, event: Size) -> Bool {
   prospect_in(career, week, event) == :direct
-    or (career.is_open(week) and career.wishes_for(week)[0].direct_only)
 }
 
 // Returns what the week leaves in the bank, if the player loses their first match.
@@ -121,7 +143,7 @@ pub fn plan_page(career: Career) -> Text {
   var rows: List<List<Text>> = [["Week", "Plan", "Defend", "Net", "Cash"]]
   var location = career.location, cash = career.account.balance
   for week in career.week()..=last {
-    itinerary = career.itinerary(week, location)
+    itinerary = planned_itinerary(career, week, location)
     location = itinerary.location
     net = worst_income(career, week, itinerary)
     cash += net
@@ -136,17 +158,17 @@ pub fn plan_page(career: Career) -> Text {
   }
 
   unicode.format_table(rows, [:right, :left, :right, :right, :right])
-    + "The money supposes that you get each first choice, and lose the first match.\n"
+    + "The money supposes that last year's cuts hold, and you lose each first match.\n"
 }
 
 fn short_plan(career: Career, week: Week) -> Text {
-  match career.engagement(week) {
-    :off(_) => words.plan_text(career, week)
-    :tournament(event) if career.is_open(week) => {
-      codes = career.wishes_for(week)
-        .map(wish => "{code_of(week, wish.event)}{if wish.direct_only { "!" } else { "" }}")
-      "entering {events_in(week)[event].town} ({codes.join(" ")})"
-    }
+  codes = career.pending_wishes(week)
+    .map(wish => "{code_of(week, wish.event)}{if wish.direct_only { "!" } else { "" }}")
+    .join(" ")
+  match planned_engagement(career, week) {
+    :off(_) if codes.is_empty() => words.plan_text(career, week)
+    :off(activity) => "{words.activity_text(activity)} ({codes} unlikely)"
+    :tournament(event) if career.is_open(week) => "entering {events_in(week)[event].town} ({codes})"
     :tournament(event) => {
       draw = if career.places_off_main_draw(week, event) > 0 { "qualifying" } else { "main draw" }
       "{events_in(week)[event].town}, {draw}"

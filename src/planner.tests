@@ -83,7 +83,7 @@ test "the calendar shows last year's cuts until a week's entries close, and then
 
 test "a calendar's row has the fare from where the plans leave the player, and what's defended" {
   var career = new_career
-  career.obey(:enter([choice(6, 0)]))
+  career.obey(:enter([choice(6, 2)]))
   rows = calendar_page(career, [7]).lines().map(row => flat(row))
   expect rows[1] == "In week 7, defending 13 from Cordoba:"
   expect rows[3].starts_with("7a Marseille, FRA Tour 250 hard") and rows[3].ends_with(" out $104")
@@ -183,20 +183,26 @@ test "a year with no tournaments leaves exactly the plan's cash, in every week" 
 
 test "an entry for the main draw only is planned with the main draw's prize" {
   var career = new_career
-  career.obey(:enter([Choice { week: 5, wish: Wish { event: 0, direct_only: true } }]))
+  career.obey(:enter([Choice { week: 3, wish: Wish { event: 4, direct_only: true } }]))
 
-  // That's $24,000, less $1,088 for the fare, $400 for the hotel and $350 for the rent.
-  expect flat(plan_page(career).lines()[5]) == "5 entering Melbourne (5a!) $22,162 $23,762"
+  // That's $700, less $1,088 for the fare, $400 for the hotel and $350 for the rent.
+  expect flat(plan_page(career).lines()[3]) == "3 entering Canberra (3e!) 13 -$1,138 $1,162"
 }
 
 // Enters one event at its deadline and plays it. Returns false if the plan's suppositions didn't
-// hold: the player was turned down, or asked for either draw and last year's cut was a bad guide.
+// hold, because last year's cut was a bad guide, or if the player was turned down.
 fn check_planned_entry(before: Career, wish: Wish) -> Bool {
   var career = copy before
   week = career.week() + 2
   career.obey(:enter([Choice { week: number_of(week), wish }]))
   planned = printed_money(plan_page(career).lines()[3])[0]
-  looked_direct = career.rank() <= (latest_cut(career, week, wish.event).direct else 500)
+  cut = latest_cut(career, week, wish.event)
+  looked_direct = career.rank() <= (cut.direct else 500)
+  if not looked_direct and (wish.direct_only or career.rank() > (cut.qualifying else 500)) {
+    expect planned == -350
+    return false
+  }
+
   play_weeks(edit career, 3)
 
   result = career.result_in(week) else return false

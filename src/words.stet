@@ -112,9 +112,11 @@ pub fn acceptance_text(career: Career, week: Week, event: Size) -> Text {
 
 // Says what's arranged for a week.
 pub fn plan_text(career: Career, week: Week) -> Text {
+  pending = career.pending_wishes(week)
+  if not pending.is_empty() { return "entering {wishes_text(week, pending)}" }
+
   match career.engagement(week) {
-    :tournament(event) if not career.is_open(week) => acceptance_text(career, week, event)
-    :tournament(_) => "entering {wishes_text(week, career.wishes_for(week))}"
+    :tournament(event) => acceptance_text(career, week, event)
     :off(activity) if career.is_injured_in(week) => "{activity_text(activity)} (injured)"
     :off(activity) =>
       "{activity_text(activity)}{if career.plans.has(week) { "" } else { " (no plans)" }}"
