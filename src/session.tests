@@ -308,6 +308,49 @@ test "a goal's deadline comes after every other reason to stop, except that noth
   expect run_of(new_career, ["league 1-52", "next 50", "goal 3a", "next 9"]) == (2, "")
 }
 
+const extravagance: List<Str> = ["travel luxury", "enter 3e 4d", "rest 5"]
+
+test "a run of weeks stops before one that could end the career, unless that's its first" {
+  expect run_of(new_career, extravagance + ["next 3"]) == (2, "The money is running out.")
+  expect run_of(new_career, extravagance + ["next 2"]) == (2, "")
+  expect after(extravagance + ["next 3", "next 3"]).contains("== The end")
+  expect section_text(after(extravagance + ["next 3", "travel budget", "next"]), "Cash")
+    .starts_with("$1,162, after")
+}
+
+test "the plan ends with the first week that could end the career" {
+  expect after(extravagance + ["plan"])
+    .ends_with("first match.\nWeek 3 could end the career, at -$5,810.\n")
+  expect after(["coach club", "train 1-12 hard", "plan"])
+    .ends_with("first match.\nWeek 11 could end the career, at -$4,600.\n")
+}
+
+test "Ahead ends with the week that could end the career, once that's among its three" {
+  expect section_text(after(extravagance + ["next 3"]), "Ahead")
+    .ends_with("Week 5: rest at home Week 3 could end the career, at -$5,810.")
+
+  var career = new_career
+  for line in ["coach club", "train 1-12 hard"] { _ = respond(edit career, line) }
+  for played in 1..=10 {
+    for page in [respond(edit career, "next").text, welcome(career, is_saved: true)] {
+      expect page.contains("\n          Week 11 could end the career, at -$4,600.\n\nIt's Monday")
+        == (played >= 8)
+    }
+  }
+}
+
+test "running out of money comes just after an overdraft, as a reason to stop" {
+  expect run_of(new_career, extravagance + ["enter 4a", "next 3"])
+    == (2, "An entry was turned down.")
+  expect run_of(new_career, ["rest 1-20", "travel luxury", "enter 10f", "next 20"])
+    == (9, "The account is overdrawn.")
+  expect after(["rest 1-20", "travel luxury", "enter 10f", "next 20"]).contains("Week 10 could end")
+  expect run_of(new_career, extravagance + ["goal 5a", "next 3"])
+    == (2, "The money is running out.")
+  expect run_of(new_career, ["travel luxury", "enter 3e 4d", "next 3"])
+    == (2, "The money is running out.")
+}
+
 // Types the lines into a new career, and returns the replies to all but the first `unseen`.
 fn transcript(lines: [Str], unseen: Size = 0) -> Text {
   var career = new_career
