@@ -4,7 +4,7 @@ import ./defense
 import ./planner
 import ./session
 import ./words
-import ./helpers { choice, new_career, play_weeks, reply_to, screens }
+import ./helpers { choice, for_each_week, new_career, play_weeks, printed_money, reply_to, screens }
 import ./tiers { Tier }
 
 // Week 3's fifth event is the Challenger in Canberra, and it's now the Monday of week 2.
@@ -355,6 +355,55 @@ test "an empty account isn't overdrawn, so a run of weeks goes on" {
   career.account.post(Line { item: :fine, amount: 350 - 3000 })
   _ = session.respond(edit career, "next 3")
   expect career.account.balance == -350
+}
+
+fn Career.set_cash(edit self, cash: Int) {
+  @account.post(Line { item: :prize, amount: cash - @account.balance })
+}
+
+test "the money only runs out below -$4,000" {
+  var career = new_career
+  for line in ["travel luxury", "enter 3e", "rest 4-5"] { _ = session.respond(edit career, line) }
+  debt = each(4000, 4001)
+  career.set_cash(350 + 350 + 8110 - debt)
+  expect reply_to(career, [each("plan", "next")]).contains("could end") == (debt == 4001)
+  run = reply_to(career, ["next 3"])
+  expect run.contains("running out") == (debt == 4001) and not run.contains("The end")
+}
+
+type Hundreds = Int where 0 <= it <= 200
+type EventIndex = Int where 0 <= it < 5
+
+test "whatever is spent, only the first week of a run can end the career, and only if foretold" (
+  savings: Hundreds,
+  style: Style,
+  coach: Coach,
+  event: EventIndex,
+  then: Activity,
+) {
+  set_time_limit(120s)
+  for_each_week((today, _) => {
+    var career = copy today
+    closing = career.week() + 2
+    career.set_cash(coach.signing_fee() + 100 * savings)
+    career.obey(:hire(coach))
+    career.obey(:travel(style))
+    career.obey(:schedule([number_of(closing + 1)], then))
+    if not events_in(closing).is_empty() {
+      // As a replay, this also stands for an entry that was made before an injury.
+      career.obey(:enter([choice(number_of(closing), event)]), is_replay: true)
+    }
+
+    run = reply_to(career, ["next 4"])
+    if run.contains("== The end") { expect run.count("== Season") == 1 }
+
+    plan = planner.plan_page(career)
+    career.obey(:play_week)
+    expect career.account.balance >= printed_money(plan.lines()[1])[1]
+    if career.ending() == :broke {
+      expect plan.contains("\nWeek {number_of(today.week())} could end the career")
+    }
+  })
 }
 
 test "undoing orders one by one passes back through the same careers" {

@@ -1,4 +1,5 @@
 import random
+import ./tiers
 
 // The players are numbered from 0, in the order of the entry list.
 fn play_with(
@@ -27,6 +28,19 @@ test "a draw of any size has one champion, and nobody plays on after losing" {
     }
 
     expect still_in.size == 1 and still_in.keys().first() == tournament.champion
+  }
+}
+
+// `next` relies on this to stop before a week that could end the career.
+test "in a draw of any size, nobody wins less than the first round's prize in their own draw" {
+  tier = each(Tier.all)
+  var luck = random.new(2)
+  for size in 1..=tier.places() {
+    for finish in play_with(size, tier, size, (_, _) => luck.below(2) == 0).finishes() {
+      is_direct = finish.player < tier.direct_places()
+      first = if is_direct { tiers.first_round(tier) } else { :qualifying_1 }
+      expect tier.prize(finish.stage) >= tier.prize(first)
+    }
   }
 }
 

@@ -79,6 +79,13 @@ pub fn started_direct(career: Career, result: Result) -> Bool {
 // Undoes a screen's wrapping and padding.
 pub fn flat(text: Str) -> Text { text.words().list().join(" ") }
 
+// Reads the last two columns of a row of `plan`, which are Net and Cash.
+pub fn printed_money(row: Str) -> List<Int> {
+  row.words().list().last_items(2).map(word => {
+    word.replace("$", "").replace(",", "").to_int() else panic("an amount is a number")
+  })
+}
+
 // Returns what's printed beside a label, or "" if there's no such section.
 pub fn section_text(page: Str, label: Str) -> Text {
   var text = "", is_inside = false

@@ -1,7 +1,7 @@
 import ./coaching { Coach }
 import ./entries { Wish }
 import ./helpers {
-  choice, flat, for_each_week, new_career, overworked_career, play_weeks, reply_to,
+  choice, flat, for_each_week, new_career, overworked_career, play_weeks, printed_money, reply_to,
 }
 import ./orders { Activity, Choice }
 import ./travel { Style }
@@ -146,13 +146,6 @@ test "a season in the league ends with the cash that the plan said" {
   play_weeks(edit career, 52)
   expect career.account.balance == 15_514
   expect last_row == "52 play club league for a fee -$50 $15,514"
-}
-
-// Reads a row's last two columns, which are Net and Cash.
-fn printed_money(row: Str) -> List<Int> {
-  row.words().list().last_items(2).map(word => {
-    word.replace("$", "").replace(",", "").to_int() else panic("an amount is a number")
-  })
 }
 
 type Routine = List<Activity> where 1 <= it.size <= 6
