@@ -21,6 +21,7 @@ None.
 12. Neither `worth` nor `goal` changes any result, entry or cash.
 13. Once a command is undone, every screen and every later week is just as if I had never typed it.
 14. `plan` and `goal` never count on a place that `calendar` says I wouldn't get.
+15. `next N` never ends my career for lack of money, except in its first week.
 
 ## Other rules
 - Every result from the last 52 weeks is eligible, the best 18 count, and no event is compulsory.
@@ -56,6 +57,8 @@ None.
   none allowed, it supposes a week at home, and lists every choice before "unlikely". A week that an
   injury rules out lists none. `calendar`'s fares follow `plan`, but `enter`'s reply and "Ahead" show
   the choices as typed.
+- A week "could end the career" if it's the first row of `plan` below -$4,000. `plan` ends by saying
+  so, even in a finished career, and so does "Ahead" if that week is among its three.
 - `worth` takes any event, closed or not. Its rows start in the main draw after a `!`, or if
   `calendar` says "direct". Otherwise they start in qualifying, and the main draw's rounds include
   the qualifier's bonus. Rank puts that Monday's record among the others' of today, with tie-breaks.
@@ -72,9 +75,9 @@ None.
 - Each bulletin shows the goal. As its entries close, it gives only the verdict, which follows
   `calendar`'s You column whether or not the player entered or is fit, and the goal is dropped.
 - `next N` stops early at a season's end, with its review and no other reason. Otherwise it stops for
-  the first of: a new ache or injury, a week whose every choice was turned down, an overdraft, the
-  deadline of a goal that says it hasn't been entered, and a deadline with nothing planned. It
-  doesn't stop for a goal whose week an injury rules out.
+  the first of: a new ache or injury, a week whose every choice was turned down, an overdraft, a
+  coming week that could end the career, the deadline of a goal that says it hasn't been entered, and
+  a deadline with nothing planned. It doesn't stop for a goal whose week an injury rules out.
 - `undo` goes back as far as the last week played, even in weeks 48 to 52, or the last withdrawal from
   an entry list, fined or not. There it says "There's nothing to undo.", and doesn't pass on to an
   earlier command.

@@ -31,7 +31,9 @@ points that are about to expire.
 
 `plan` shows what your plans will cost, if last year's cuts hold and you lose each first match. For
 each week it supposes the first of your choices that `calendar` says you'd get, or else a week at
-home. Your entries still go to the deadline as you typed them.
+home. Your entries still go to the deadline as you typed them. If a week could leave you more than
+$4,000 overdrawn, which ends the career, `plan` says so, and `next N` stops before it unless it's the
+first week of the run.
 
 `worth 5a` shows what each finish in an event would pay, and what it would do to your points and
 your ranking. `worth 5a!` starts from the main draw, even if you'd expect to have to qualify.

@@ -4,6 +4,7 @@ import ./career { Career, Report, overdraft_limit }
 import ./defense
 import ./goals
 import ./money { Statement, dollars }
+import ./planner
 import ./ranking { PlayerId }
 import ./tiers { Tier }
 import ./tour { Played, deadline_weeks }
@@ -169,6 +170,8 @@ pub fn outlook(career: Career) -> Text {
   for week in now..=closing {
     lines.push("Week {number_of(week)}: {words.plan_text(career, week)}")
   }
+
+  if planner.money_warning(career, closing) is some(warning) { lines.push(warning) }
 
   deadline = if events_in(closing).is_empty() {
     ""

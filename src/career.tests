@@ -366,7 +366,10 @@ test "the money only runs out below -$4,000" {
   for line in ["travel luxury", "enter 3e", "rest 4-5"] { _ = session.respond(edit career, line) }
   debt = each(4000, 4001)
   career.set_cash(350 + 350 + 8110 - debt)
-  expect reply_to(career, [each("plan", "next")]).contains("could end") == (debt == 4001)
+
+  // Week 4 has the flight home.
+  first = if debt == 4001 { 3 } else { 4 }
+  expect reply_to(career, [each("plan", "next")]).contains("Week {first} could end the career")
   run = reply_to(career, ["next 3"])
   expect run.contains("running out") == (debt == 4001) and not run.contains("The end")
 }

@@ -1,7 +1,7 @@
 // The screens for planning ahead: the calendar, and what the current plans will cost.
 import unicode
 import ./calendar { Week, WeekNumber, code_of, events_in, number_of, weeks_in_year }
-import ./career { Career, Engagement, Itinerary }
+import ./career { Career, Engagement, Itinerary, overdraft_limit }
 import ./defense
 import ./entries { Wish }
 import ./money { dollars }
@@ -137,28 +137,46 @@ fn worst_income(career: Career, week: Week, itinerary: Itinerary) -> Int {
   bills + tier.prize(if is_direct { first_round(tier) } else { :qualifying_1 })
 }
 
-// Lists every week up to the last one that has a plan.
-pub fn plan_page(career: Career) -> Text {
-  last = max(career.plans.keys().max() else career.week(), career.week() + least_plan_weeks - 1)
-  var rows: List<List<Text>> = [["Week", "Plan", "Defend", "Net", "Cash"]]
-  var location = career.location, cash = career.account.balance
+// What a week adds to the bank, and the balance that it leaves.
+data Forecast { week: Week, net: Int, cash: Int }
+
+fn forecasts_through(career: Career, last: Week) -> List<Forecast> {
+  var forecasts = List<Forecast>(), location = career.location, cash = career.account.balance
   for week in career.week()..=last {
     itinerary = planned_itinerary(career, week, location)
     location = itinerary.location
     net = worst_income(career, week, itinerary)
     cash += net
-    at_stake = defense.to_defend(career, week).map(result => "{result.points}") else ""
+    forecasts.push(Forecast { week, net, cash })
+  }
+
+  forecasts
+}
+
+// Names the first week that could end the career, if there's one by the end of week `last`.
+pub fn money_warning(career: Career, last: Week) -> Text? {
+  ruin = try forecasts_through(career, last).first_where(each => each.cash < -overdraft_limit)
+  "Week {number_of(ruin.week)} could end the career, at {dollars(ruin.cash)}."
+}
+
+// Lists every week up to the last one that has a plan.
+pub fn plan_page(career: Career) -> Text {
+  last = max(career.plans.keys().max() else career.week(), career.week() + least_plan_weeks - 1)
+  var rows: List<List<Text>> = [["Week", "Plan", "Defend", "Net", "Cash"]]
+  for forecast in forecasts_through(career, last) {
+    at_stake = defense.to_defend(career, forecast.week).map(result => "{result.points}") else ""
     rows.push([
-      "{number_of(week)}",
-      short_plan(career, week),
+      "{number_of(forecast.week)}",
+      short_plan(career, forecast.week),
       at_stake,
-      dollars(net),
-      dollars(cash),
+      dollars(forecast.net),
+      dollars(forecast.cash),
     ])
   }
 
   unicode.format_table(rows, [:right, :left, :right, :right, :right])
     + "The money supposes that last year's cuts hold, and you lose each first match.\n"
+    + if money_warning(career, last) is some(warning) { "{warning}\n" } else { "" }
 }
 
 fn short_plan(career: Career, week: Week) -> Text {
