@@ -1,6 +1,6 @@
 import ./entries { Wish }
 import ./helpers {
-  choice, for_each_week, injured_career, new_career, overworked_career, play_weeks, reply_to,
+  choice, flat, for_each_week, injured_career, new_career, overworked_career, play_weeks, reply_to,
   section_text, started_direct,
 }
 import ./session
@@ -66,6 +66,30 @@ test "a goal is entered if its event is any of that week's choices" {
 
   text = goal_after(new_career, [plan, each("goal 4d", "goal 4d!")])
   expect text.ends_with("You haven't entered it yet.") == not is_in
+}
+
+// Returns the last line of a goal, after one entry in a new career.
+fn last_line(entry: Str, goal: Str) -> Text {
+  flat(reply_to(new_career, [entry, goal]).lines().last() else "")
+}
+
+test last_line {
+  "enter 5d 5a", "goal 5a"      => "You've put Burnie ahead of it."
+  "enter 5a!", "goal 5a"        => "You've entered only its main draw."
+  "enter 5d 5a!", "goal 5a"     => "You've entered only its main draw."
+  "enter 5a! 5d 5a", "goal 5a"  => "You've put Burnie ahead of it."
+  "enter 5a! 5d 5a", "goal 5a!" => "Your plans can't make that up."
+  "enter 5a! 5a", "goal 5a"     => "left, which is enough."
+  "enter 6a 6b 6d", "goal 6d"   => "You've put Montpellier ahead of it."
+}
+
+test "a goal that's reached says so if the player isn't on its list" {
+  entry = each("enter 5d 5a", "enter 5a!")
+  expect reply_to(new_career, [entry, "goal 5a", "next", "next", "next"]).contains("""
+    Goal      Reached: 200th was good enough for a place at Melbourne.
+              But you aren't on its list.
+    Body
+    """)
 }
 
 test "an injury doesn't refuse a goal, but has the last word if it rules out the week" {

@@ -293,6 +293,12 @@ test "a run of weeks stops once at the deadline of a goal that hasn't been enter
   expect run_of(new_career, ["league 1-8", "enter 5d 5a", "goal 5a!", "next 4"]) == (4, "")
 }
 
+test "a run of weeks stops at the deadline of a goal that the entry doesn't put first" {
+  entry = each("enter 5d 5a", "enter 5a!")
+  expect run_of(new_career, [entry, "goal 5a", "rest 3-4", "next 3"])
+    == (2, "Entries for Melbourne are about to close.")
+}
+
 test "a run of weeks doesn't stop for a goal that an injury rules out" {
   career = injured_career()
   expect run_of(career, ["rest 8-12", "goal 9a", "next 5"]) == (5, "")
