@@ -3,6 +3,7 @@ import ./helpers {
   choice, flat, for_each_week, injured_career, new_career, overworked_career, play_weeks, reply_to,
   section_text, started_direct,
 }
+import ./orders { Choice }
 import ./session
 
 // Returns the Goal section of the reply to the last line.
@@ -347,6 +348,36 @@ test "every verdict of a season follows the calendar, and has the ranking at the
   })
 
   expect seen.size == 3
+}
+
+// With only three events, the choices often name the goal's.
+type FewWishes = List<Wish> where it.size <= 4 and it.all(wish => wish.event < 3)
+
+test "whatever is entered, a goal that's reached has its place, or else warned and then says so" (
+  drawn: FewWishes,
+  direct_only: Bool,
+) {
+  set_time_limit(120s)
+  for_each_week((today, _) => {
+    week = today.week() + 2
+    if events_in(week).is_empty() or today.is_injured_in(week) { return }
+
+    var career = copy today
+    (number, event) = (number_of(week), week % 3)
+    career.obey(:schedule([number], :league))
+    career.obey(:enter(Set.of(drawn).map(wish => Choice { week: number, wish })))
+    career.obey(:set_goal(Choice { week: number, wish: Wish { event, direct_only } }))
+    page = flat(goal_page(career))
+    is_warned =
+      ["entered it yet.", "its main draw.", "ahead of it."].any(end => page.ends_with(end))
+    expect (last_call(career) is not none) == is_warned
+
+    told = section_text(session.respond(edit career, "next").text, "Goal")
+    is_listed = reply_to(career, ["list {code_of(week, event)}"]).contains("<- you")
+    is_let_down = told.starts_with("Reached") and not is_listed
+    expect told.ends_with(" But you aren't on its list.") == is_let_down
+    expect is_warned or not is_let_down
+  })
 }
 
 test "a season goes just the same with worth and goal typed every week" {
