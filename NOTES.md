@@ -70,14 +70,16 @@ None.
 - If that's too few, a goal counts the tournaments that `plan` shows before the deadline's week, each
   from the draw that `plan` supposes. "Enough alone" has each one's lowest finish that would do, even
   in qualifying. "Enough together" needs two or more, and has the lowest finish from R32 up.
-- A goal ends by saying that an injury rules out its week, or else that it hasn't been entered. Any
-  of that week's choices counts as entering it, with or without a `!`.
+- A choice serves a goal if it names its event, and has no `!` unless the goal has. A goal ends with
+  the first of these that applies: an injury rules out its week, no choice names its event, none
+  serves it, or another event comes before the first that does. It names the earliest, likely or not.
 - Each bulletin shows the goal. As its entries close, it gives only the verdict, which follows
   `calendar`'s You column whether or not the player entered or is fit, and the goal is dropped.
+  "Reached" is followed by "But you aren't on its list." if that's so.
 - `next N` stops early at a season's end, with its review and no other reason. Otherwise it stops for
   the first of: a new ache or injury, a week whose every choice was turned down, an overdraft, a
-  coming week that could end the career, the deadline of a goal that says it hasn't been entered, and
-  a deadline with nothing planned. It doesn't stop for a goal whose week an injury rules out.
+  coming week that could end the career, the deadline of a goal that warns about its entry, and a
+  deadline with nothing planned. It doesn't stop for a goal whose week an injury rules out.
 - `undo` goes back as far as the last week played, even in weeks 48 to 52, or the last withdrawal from
   an entry list, fined or not. There it says "There's nothing to undo.", and doesn't pass on to an
   earlier command.

@@ -42,7 +42,9 @@ your ranking. `worth 5a!` starts from the main draw, even if you'd expect to hav
 nothing. It says how many points last year's cut takes today, and how many you'll have left at the
 deadline. If that's too few, it says how far you'd have to go in the events that you've planned.
 `goal` shows it again, and `goal none` drops it. Each bulletin shows it too, until the entries close
-and you're told whether you made the cut. `next N` stops at the deadline if you have yet to enter.
+and you're told whether you made the cut. It warns you if you haven't entered, have entered only the
+main draw when any place would do, or have put another event first. `next N` then stops at the
+deadline.
 
 `undo` takes back your last command as if you had never typed it, and returns any signing fee. Type
 it again for the one before. It passes over commands that only show something or were refused, and

@@ -1,6 +1,7 @@
 // What it would take to make the cut that the user is aiming for.
 import ./calendar { code_of, events_in, number_of }
 import ./career { Career, Goal, Report }
+import ./entries { Wish }
 import ./planner
 import ./ranking { Result }
 import ./tiers { Stage }
@@ -17,7 +18,7 @@ pub fn goal_page(career: Career) -> Text {
 
 // The bulletin's section, which is empty if there's no goal.
 pub fn news(career: Career, report: Report) -> List<Text> {
-  if report.closed_goal is some(goal) { return [verdict(career, goal)] }
+  if report.closed_goal is some(goal) { return verdict(career, goal) }
   if career.goal is some(goal) { progress(career, goal) } else { [] }
 }
 
@@ -25,18 +26,20 @@ pub fn news(career: Career, report: Report) -> List<Text> {
 pub fn last_call(career: Career) -> Text? {
   goal = try career.goal
   if goal.deadline() != career.week() { return none }
-  if career.is_injured_in(goal.week) or is_entered(career, goal) { return none }
+  if career.is_injured_in(goal.week) or entry_warning(career, goal) is none { return none }
   "Entries for {town_of(goal)} are about to close."
 }
 
-fn verdict(career: Career, goal: Goal) -> Text {
+fn verdict(career: Career, goal: Goal) -> List<Text> {
   lists = career.tour.entries_for(goal.week) else panic("the goal's entries have just closed")
   rank = ordinal(lists.rank_of(career.id))
-  if planner.prospect_in(career, goal.week, goal.wish.event).allows(goal.wish) {
-    "Reached: {rank} was good enough for {aim_text(goal)}."
-  } else {
-    "Missed: {rank} wasn't good enough for {aim_text(goal)}."
+  if not planner.prospect_in(career, goal.week, goal.wish.event).allows(goal.wish) {
+    return ["Missed: {rank} wasn't good enough for {aim_text(goal)}."]
   }
+
+  var lines: List<Text> = ["Reached: {rank} was good enough for {aim_text(goal)}."]
+  if career.accepted_in(goal.week) != goal.wish.event { lines.push("But you aren't on its list.") }
+  lines
 }
 
 fn progress(career: Career, goal: Goal) -> List<Text> {
@@ -48,8 +51,8 @@ fn progress(career: Career, goal: Goal) -> List<Text> {
   lines.append(cut_lines(career, goal))
   if career.is_injured_in(goal.week) {
     lines.push(words.still_injured(career, number_of(goal.week)))
-  } else if not is_entered(career, goal) {
-    lines.push("You haven't entered it yet.")
+  } else if entry_warning(career, goal) is some(warning) {
+    lines.push(warning)
   }
 
   lines
@@ -61,8 +64,18 @@ fn aim_text(goal: Goal) -> Text {
   "{if goal.wish.direct_only { "the main draw" } else { "a place" }} at {town_of(goal)}"
 }
 
-fn is_entered(career: Career, goal: Goal) -> Bool {
-  career.wishes_for(goal.week).any(wish => wish.event == goal.wish.event)
+fn serves(wish: Wish, goal: Goal) -> Bool {
+  wish.event == goal.wish.event and (goal.wish.direct_only or not wish.direct_only)
+}
+
+// Returns why the week's choices might not get the player there, even with the ranking for it.
+fn entry_warning(career: Career, goal: Goal) -> Text? {
+  wishes = career.wishes_for(goal.week)
+  if not wishes.any(wish => wish.event == goal.wish.event) { return "You haven't entered it yet." }
+  at = wishes.find_where(wish => serves(wish, goal))
+    else return "You've entered only its main draw."
+  ahead = try wishes[..at].first_where(wish => wish.event != goal.wish.event)
+  "You've put {events_in(goal.week)[ahead.event].town} ahead of it."
 }
 
 fn cut_lines(career: Career, goal: Goal) -> List<Text> {

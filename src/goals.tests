@@ -1,4 +1,3 @@
-import ./entries { Wish }
 import ./helpers {
   choice, flat, for_each_week, injured_career, new_career, overworked_career, play_weeks, reply_to,
   section_text, started_direct,
@@ -61,7 +60,7 @@ test "a finished career shows its goal, but can't change it" {
   expect goal_after(career, [line, "goal"]).starts_with("Aiming for a place at New York")
 }
 
-test "a goal is entered if its event is any of that week's choices" {
+test "a goal only says that it hasn't been entered if no choice names its event" {
   (plan, is_in) =
     each(("enter 4c 4d", true), ("enter 4d!", true), ("enter 4c 5d", false), ("league 4", false))
 
@@ -314,7 +313,8 @@ test "each bulletin shows the goal after Expiring, until it gives just the verdi
   }
 
   expect session.respond(edit career, "next").text.contains(
-    "about 243rd.\nGoal      Reached: 200th was good enough for a place at Melbourne.\nBody "
+    "about 243rd.\nGoal      Reached: 200th was good enough for a place at Melbourne.\n"
+      + "          But you aren't on its list.\nBody "
   )
   expect not session.respond(edit career, "next").text.contains("Goal")
 }
@@ -323,7 +323,7 @@ test "the verdict is about the ranking, wherever the player was accepted" {
   expect goal_after(new_career, ["enter 5a", "goal 5a!", "next", "next", "next"])
     == "Missed: 200th wasn't good enough for the main draw at Melbourne."
   expect goal_after(new_career, ["goal 4d", "next", "enter 4c 4d", "next"])
-    == "Reached: 200th was good enough for a place at Bendigo."
+    == "Reached: 200th was good enough for a place at Bendigo. But you aren't on its list."
 }
 
 test "every verdict of a season follows the calendar, and has the ranking at the deadline" {
@@ -340,10 +340,12 @@ test "every verdict of a season follows the calendar, and has the ranking at the
       is_reached = if goal.wish.direct_only { you == "direct" } else { you != "out" }
       rank = ordinal(before.rank())
       start = if is_reached { "Reached: {rank} was" } else { "Missed: {rank} wasn't" }
+      is_left_off = is_reached and after.accepted_in(goal.week) != goal.wish.event
+      end = if is_left_off { " But you aren't on its list." } else { "" }
       expect goal_after(before, [
         "goal {code}{if goal.wish.direct_only { "!" } else { "" }}",
         "next",
-      ]) == "{start} good enough for {aim_text(goal)}."
+      ]) == "{start} good enough for {aim_text(goal)}.{end}"
     }
   })
 

@@ -290,7 +290,8 @@ test "a run of weeks stops once at the deadline of a goal that hasn't been enter
   expect run_of(new_career, ["league 1-8", "enter 5d", "goal 5a", "next 6"]) == (2, closing)
   expect run_of(new_career, ["league 1-8", "goal 5a", "next 2"]) == (2, "")
   expect run_of(new_career, ["league 1-8", "goal 5a", "next 6", "next 3"]) == (3, "")
-  expect run_of(new_career, ["league 1-8", "enter 5d 5a", "goal 5a!", "next 4"]) == (4, "")
+  expect run_of(new_career, ["league 1-8", "enter 5d 5a", "goal 5a!", "next 4"]) == (2, closing)
+  expect run_of(new_career, ["league 1-8", "enter 5a 5d", "goal 5a!", "next 4"]) == (4, "")
 }
 
 test "a run of weeks stops at the deadline of a goal that the entry doesn't put first" {
