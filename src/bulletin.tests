@@ -1,4 +1,6 @@
-import ./helpers { choice, for_each_week, injured_career, new_career, play_weeks, section_text }
+import ./helpers {
+  choice, for_each_week, injured_career, new_career, play_weeks, reply_to, section_text,
+}
 import ./money { Line }
 import ./entries { Wish }
 import ./orders { Choice }
@@ -152,6 +154,20 @@ test "the body's news has each ache, injury, recovery and forced withdrawal" {
   })
 
   expect ["aches, and", "Out for", "recovered", "Withdrawn"].all(news => all.contains(news))
+}
+
+test "a league week that ends with an ache says why it hasn't healed" {
+  lines: List<Str> = ["league 1-20", "enter 6d 7d", "next 20", "next"]
+  expect reply_to(new_career, lines).contains("""
+              risks an injury.
+              The league neither heals nor worsens it. Rest or training heals it.
+    Cash      $4,574
+    """)
+  expect not reply_to(new_career, lines + ["status"]).contains("neither heals")
+  expect not reply_to(new_career, lines + ["rest 9-10", "next 2"]).contains("neither heals")
+  expect reply_to(new_career, ["league 1-52", "enter 6d 7d 8d", "next 20", "next 40"])
+      .count("neither heals")
+    == 39
 }
 
 test "the overdraft warning comes below $0, until the bank's limit is passed" {
