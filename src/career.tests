@@ -285,6 +285,26 @@ fn Career.hurt_each_way(edit self) {
   @tour.players[@id].body.condition = each(:aching(:knee, length), :injured(:knee, length))
 }
 
+test "any week off helps an ache or an injury, or else leaves it alone and says so" {
+  var career = new_career
+  activity: Activity =
+    each(:rest(:home), :rest(:away), :train(:clay, :home), :train(:clay, :away), :league)
+  career.obey(:schedule([1], activity))
+  expect not reply_to(career, ["next"]).contains("neither heals")
+
+  career.hurt_each_way()
+  before = career.player().body.condition
+  is_told = session.respond(edit career, "next").text.contains("neither heals nor worsens it")
+  after = career.player().body.condition
+  has_helped = match (before, after) {
+    (:aching(_, was), :aching(_, now)) | (:injured(_, was), :injured(_, now)) => now < was
+    else => after == :fit
+  }
+
+  expect is_told == not has_helped
+  if is_told { expect activity == :league and after == before }
+}
+
 test "a player who is accepted goes on to play, or else was warned, and isn't fined" {
   var career = new_career
   career.obey(:enter([choice(3, 4)]))
