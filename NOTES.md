@@ -52,6 +52,8 @@ None.
 - A coach's signing fee is four weeks' pay, and has to be in hand. A traveling coach doubles fares.
 - The league pays $300 and $3 a point, up to $1,500. With no points, that's less than the rent.
   `plan` counts each week's fee on the points that will be left by then, if no more are won.
+- The league neither heals an ache nor worsens it. The bulletin says so after each league week that
+  ends with one.
 - Until a week's entries close, `plan` supposes the first choice that `calendar`'s You column allows,
   from the draw that it gives. A `!` needs "direct", and any other choice "direct" or "qualify". With
   none allowed, it supposes a week at home, and lists every choice before "unlikely". A week that an

@@ -104,7 +104,12 @@ fn body_news(career: Career, report: Report) -> List<Text> {
     text.add(" Withdrawn from {events_in(career.week())[event].town}, with no fine.")
   }
 
-  [text]
+  var lines: List<Text> = [text]
+  if report.engagement == :off(:league) and body.condition is :aching(_, _) {
+    lines.push("The league neither heals nor worsens it. Rest or training heals it.")
+  }
+
+  lines
 }
 
 fn cash_news(statement: Statement) -> List<Text> {
