@@ -109,6 +109,12 @@ pub fn latest_cut(career: Career, week: Week, event: Size) -> Cut {
 
 // Until a week's entries close, the plan supposes the first choice that the calendar allows.
 pub fn planned_engagement(career: Career, week: Week) -> Engagement {
+  // An event that would mean qualifying is only supposed if the player would play its qualifying.
+  claim if result is :tournament(event) and career.is_open(week) {
+    prospect_in(career, week, event) == :direct
+      or career.wishes_for(week).has(Wish { event, direct_only: false })
+  }
+
   likely = career.pending_wishes(week)
     .first_where(wish => prospect_in(career, week, wish.event).allows(wish))
   if likely is some(wish) { :tournament(wish.event) } else { career.engagement(week) }
@@ -128,6 +134,13 @@ fn worst_income(career: Career, week: Week, itinerary: Itinerary) -> Int {
   // No prize is counted from an event that the calendar says is out of reach.
   proved require if itinerary.engagement is :tournament(event) {
     prospect_in(career, week, event) != :out
+  }
+
+  // A main draw's prize is only counted where the calendar says "direct".
+  claim if itinerary.engagement is :tournament(event)
+      and prospect_in(career, week, event) != :direct {
+    result
+      == itinerary.lines.sum(line => line.amount) + events_in(week)[event].tier.prize(:qualifying_1)
   }
 
   bills = itinerary.lines.sum(line => line.amount)
