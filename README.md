@@ -83,9 +83,13 @@ and resuming are only tested, for every rule here.
   as `rest 50-2`, is refused if it has more than 13 weeks, or if its last week has yet to be played
   this season. Which weeks an injury rules out, the other refusals, and that a good command is
   accepted are only tested.
+- **Places that are counted on.** `plan` counts no prize, and a goal no points, from an event where
+  `calendar` says "out". Where it says "qualify", both start you in qualifying, and until the entries
+  close, only if you've asked for it without a `!`. That they pick the first choice that's allowed,
+  and that `calendar`'s word follows from the cut, are only tested.
 - **Worth.** If you start in the draw that `worth` or `goal` supposed, and finish as it supposed, you
-  earn just the points that it supposed. Which draw it picks, and the totals and ranks that it
-  forecasts, are only tested.
+  earn just the points that it supposed. Which draw `worth` picks, and the totals and ranks that they
+  forecast, are only tested.
 - **Goals.** The points that a cut "takes" are the fewest that would rank that high today, whichever
   way a tie went. Setting or dropping a goal changes no result, entry or cash. A goal stays until you
   replace, drop or undo it, or its entries close. Which cut and events it uses, the points that
@@ -104,6 +108,8 @@ of one season that has titles and injuries, against figures that the tests work 
 The cash in `plan` is checked by playing the plans out, and so is the bulletin's warning that an
 injury rules out a week that you've been accepted for. The totals in `worth` and `goal` are checked
 by playing a season's events out, and a season has to go the same with them as without.
+That only the first week of a `next N` can break you is tried from every Monday of a season, with
+random savings and spending. Two games take random turns on one save, which is deleted as they play.
 A game with `undo` typed at random has to go the same as one without the commands that were undone.
 Saves from earlier builds have to load, even with orders that are now refused, and a refused
 command has to leave the save as it was. One script plays all ten seasons through the built program.
