@@ -19,6 +19,60 @@ test "plays until the user quits" with scenarios {
   })
 }
 
+// A transcript is a game as the user sees it, with "> " before each line that they typed.
+const first_look: Str = embed "golden/transcripts/first_look.txt"
+const first_tournament: Str = embed "golden/transcripts/first_tournament.txt"
+const late_withdrawal: Str = embed "golden/transcripts/late_withdrawal.txt"
+const season_review: Str = embed "golden/transcripts/season_review.txt"
+const going_broke: Str = embed "golden/transcripts/going_broke.txt"
+const after_the_end: Str = embed "golden/transcripts/after_the_end.txt"
+
+fn input_of(transcript: Str) -> Text {
+  transcript.lines().filter_map(line => "{try line.strip_prefix("> ")}\n").join("")
+}
+
+fn output_of(transcript: Str) -> Text {
+  transcript.lines().filter(line => not line.starts_with("> ")).join("\n") + "\n"
+}
+
+fn expect_transcript(arguments: Str, transcript: Str) {
+  expect run_command(arguments, input_of(transcript))
+    == CommandResult { exit_code: 0, stdout: output_of(transcript) }
+}
+
+test "the screens, a tournament and a fined withdrawal are just as in their transcripts"
+    with scenarios {
+  set_time_limit(120s)
+  with_game(() => {
+    expect_transcript("--seed 1", each(first_look, first_tournament, late_withdrawal))
+  })
+}
+
+test "a season in the league ends just as in its transcript" with scenarios {
+  set_time_limit(120s)
+  with_game(() => {
+    game = run_command("--seed 1", input: "league 1-52\nnext 99\n{input_of(season_review)}")
+    expect game.exit_code == 0 and game.stdout.count("== Season 1") == 52
+    expect game.stdout.ends_with(output_of(season_review))
+  })
+}
+
+test "a finished career resumes at its verdict, and another seed leaves its save alone"
+    with scenarios {
+  set_time_limit(120s)
+  with_game(() => {
+    expect_transcript("career --seed 1", going_broke)
+    saved = read_file_bytes("career")
+    expect_transcript("career", after_the_end)
+    expect run_command("career --seed 2", input: "next\n") == CommandResult {
+      exit_code: 1,
+      stderr: "points: that career was started with another seed\n",
+    }
+
+    expect read_file_bytes("career") == saved
+  })
+}
+
 test "a resumed career goes on just as if it had never stopped" with scenarios {
   set_time_limit(120s)
   with_game(() => {
