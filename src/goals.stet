@@ -3,6 +3,7 @@ import ./calendar { code_of, events_in, number_of }
 import ./career { Career, Goal, Report }
 import ./entries { Wish }
 import ./planner
+import ./prospects { latest_cut, prospect_in }
 import ./ranking { Result }
 import ./tiers { Stage }
 import ./words { ordinal, section }
@@ -33,7 +34,7 @@ pub fn last_call(career: Career) -> Text? {
 fn verdict(career: Career, goal: Goal) -> List<Text> {
   lists = career.tour.entries_for(goal.week) else panic("the goal's entries have just closed")
   rank = ordinal(lists.rank_of(career.id))
-  if not planner.prospect_in(career, goal.week, goal.wish.event).allows(goal.wish) {
+  if not prospect_in(career, goal.week, goal.wish.event).allows(goal.wish) {
     return ["Missed: {rank} wasn't good enough for {aim_text(goal)}."]
   }
 
@@ -92,7 +93,7 @@ data Target { rank: Int, points: Int }
 
 // Returns none if any ranking would have done.
 fn target_of(career: Career, goal: Goal) -> Target? {
-  cut = planner.latest_cut(career, goal.week, goal.wish.event)
+  cut = latest_cut(career, goal.week, goal.wish.event)
   rank = try if goal.wish.direct_only { cut.direct } else { cut.qualifying }
   Target { rank, points: try career.tour.rankings.points_to_reach(rank, career.id) }
 }
@@ -101,7 +102,7 @@ fn target_of(career: Career, goal: Goal) -> Target? {
 fn planned_starts(career: Career, goal: Goal) -> List<Start> {
   // A goal only counts on a place that the calendar gives, and in the draw that it gives.
   claim every start in result {
-    if planner.prospect_in(career, start.week, start.event) returns prospect {
+    if prospect_in(career, start.week, start.event) returns prospect {
       prospect == if start.is_direct { :direct } else { :qualify }
     }
   }
@@ -109,7 +110,7 @@ fn planned_starts(career: Career, goal: Goal) -> List<Start> {
   var starts = List<Start>()
   for week in career.week()..goal.deadline() {
     :tournament(event) = planner.planned_engagement(career, week) else continue
-    starts.push(Start { week, event, is_direct: planner.is_planned_direct(career, week, event) })
+    starts.push(Start { week, event, is_direct: prospect_in(career, week, event) == :direct })
   }
 
   starts

@@ -276,16 +276,15 @@ test "an event that's played out makes a goal's points just if it goes as far as
       var later = copy planned
       play_weeks(edit later, 3)
       result = later.result_in(week) else continue
-      if started_direct(later, result) != planner.is_planned_direct(planned, week, event) {
-        continue
-      }
+      prospect = prospect_in(planned, week, event)
+      if started_direct(later, result) != (prospect == :direct) { continue }
 
       for goal in open_goals(today).filter(each => each.week == later.week() + 2) {
         text = progress(planned, goal).join(" ")
         takes = number_after(text, "takes ") else continue
         if result.points == 0 { expect number_after(text, "You'll have ") == later.points() }
         has_enough = later.points() >= takes
-        if planner.prospect_in(planned, week, event) == :out {
+        if prospect == :out {
           expect cut_lines(planned, goal) == cut_lines(today, goal)
         } else if finish_after(text, "Enough alone: ") is some(lowest) {
           expect has_enough == (Int(result.stage) <= Int(lowest))

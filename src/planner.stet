@@ -5,8 +5,9 @@ import ./career { Career, Engagement, Itinerary, overdraft_limit }
 import ./defense
 import ./entries { Wish }
 import ./money { dollars }
+import ./prospects { latest_cut, prospect_in }
 import ./tiers { first_round }
-import ./tour { Cut, deadline_weeks }
+import ./tour { deadline_weeks }
 import ./travel { Location }
 import ./words
 
@@ -78,35 +79,6 @@ pub fn cut_text(rank: Int?) -> Text {
   if rank is some(last) { "{last}" } else { "any" }
 }
 
-pub type Prospect = direct | qualify | out
-
-pub fn Prospect.allows(self, wish: Wish) -> Bool {
-  match self {
-    :direct => true
-    :qualify => not wish.direct_only
-    :out => false
-  }
-}
-
-fn prospect(cut: Cut, rank: Int) -> Prospect {
-  if rank <= (cut.direct else rank) { return :direct }
-  if rank <= (cut.qualifying else rank) { :qualify } else { :out }
-}
-
-// Returns the place that the player holds in an event, or else the one that their ranking is worth.
-pub fn prospect_in(career: Career, week: Week, event: Size) -> Prospect {
-  if career.accepted_in(week) == event {
-    return if career.places_off_main_draw(week, event) == 0 { :direct } else { :qualify }
-  }
-
-  rank = career.tour.entries_for(week)?.rank_of(career.id) else career.rank()
-  prospect(latest_cut(career, week, event), rank)
-}
-
-pub fn latest_cut(career: Career, week: Week, event: Size) -> Cut {
-  career.tour.latest_cut(week, event) else panic("every event was played last year")
-}
-
 // Until a week's entries close, the plan supposes the first choice that the calendar allows.
 pub fn planned_engagement(career: Career, week: Week) -> Engagement {
   // An event that would mean qualifying is only supposed if the player would play its qualifying.
@@ -122,11 +94,6 @@ pub fn planned_engagement(career: Career, week: Week) -> Engagement {
 
 fn planned_itinerary(career: Career, week: Week, from: Location) -> Itinerary {
   career.itinerary(week, planned_engagement(career, week), from)
-}
-
-// Whether the plan supposes that the player starts a week's tournament in the main draw.
-pub fn is_planned_direct(career: Career, week: Week, event: Size) -> Bool {
-  prospect_in(career, week, event) == :direct
 }
 
 // Returns what the week leaves in the bank, if the player loses their first match.
@@ -146,7 +113,7 @@ fn worst_income(career: Career, week: Week, itinerary: Itinerary) -> Int {
   bills = itinerary.lines.sum(line => line.amount)
   :tournament(event) = itinerary.engagement else return bills
   tier = events_in(week)[event].tier
-  is_direct = is_planned_direct(career, week, event)
+  is_direct = prospect_in(career, week, event) == :direct
   bills + tier.prize(if is_direct { first_round(tier) } else { :qualifying_1 })
 }
 

@@ -6,14 +6,6 @@ import ./helpers {
 import ./orders { Activity, Choice }
 import ./travel { Style }
 
-test prospect {
-  Cut { direct: 200, qualifying: 250 }, 200   => :direct
-  Cut { direct: 200, qualifying: 250 }, 250   => :qualify
-  Cut { direct: 200, qualifying: 250 }, 251   => :out
-  Cut { direct: 200, qualifying: none }, 500  => :qualify
-  Cut { direct: none, qualifying: none }, 500 => :direct
-}
-
 test "the calendar skips to the weeks that can be entered, and marks the chosen events" {
   var career = new_career
   career.obey(:enter([choice(5, 0)]))

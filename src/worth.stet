@@ -5,7 +5,7 @@ import ./career { Career }
 import ./defense
 import ./money { dollars }
 import ./orders { Choice }
-import ./planner
+import ./prospects { prospect_in }
 import ./ranking { PlayerId, Result, Standing }
 import ./tiers { Stage, Tier }
 import ./tour { Played }
@@ -48,7 +48,7 @@ pub fn worth_page(career: Career, choice: Choice) -> Text {
   event = choice.wish.event
   if event >= events_in(week).size { return "There's no event {code_of(week, event)}.\n" }
 
-  is_direct = choice.wish.direct_only or planner.prospect_in(career, week, event) == :direct
+  is_direct = choice.wish.direct_only or prospect_in(career, week, event) == :direct
   start = Start { week, event, is_direct }
   var rows: List<List<Text>> = [["Round", "Prize", "Earns", "Total", "Change", "Rank"]]
   for stage in start.finishes() {
