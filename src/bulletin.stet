@@ -2,9 +2,9 @@
 import ./calendar { Week, events_in, number_of }
 import ./career { Career, Report, overdraft_limit }
 import ./defense
+import ./forecasts { first_ruin }
 import ./goals
 import ./money { Statement, dollars }
-import ./planner
 import ./ranking { PlayerId }
 import ./tiers { Tier }
 import ./tour { Played, deadline_weeks }
@@ -176,7 +176,7 @@ pub fn outlook(career: Career) -> Text {
     lines.push("Week {number_of(week)}: {words.plan_text(career, week)}")
   }
 
-  if planner.money_warning(career, closing) is some(warning) { lines.push(warning) }
+  if first_ruin(career, closing) is some(ruin) { lines.push(words.money_warning(ruin)) }
 
   deadline = if events_in(closing).is_empty() {
     ""

@@ -2,7 +2,7 @@
 import ./calendar { code_of, events_in, number_of }
 import ./career { Career, Goal, Report }
 import ./entries { Wish }
-import ./planner
+import ./forecasts { planned_engagement }
 import ./prospects { latest_cut, prospect_in }
 import ./ranking { Result }
 import ./tiers { Stage }
@@ -109,7 +109,7 @@ fn planned_starts(career: Career, goal: Goal) -> List<Start> {
 
   var starts = List<Start>()
   for week in career.week()..goal.deadline() {
-    :tournament(event) = planner.planned_engagement(career, week) else continue
+    :tournament(event) = planned_engagement(career, week) else continue
     starts.push(Start { week, event, is_direct: prospect_in(career, week, event) == :direct })
   }
 

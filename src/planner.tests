@@ -4,6 +4,7 @@ import ./helpers {
   choice, flat, for_each_week, new_career, overworked_career, play_weeks, printed_money, reply_to,
 }
 import ./orders { Activity, Choice }
+import ./tiers { first_round }
 import ./travel { Style }
 
 test "the calendar skips to the weeks that can be entered, and marks the chosen events" {
@@ -327,9 +328,10 @@ test "whatever is entered, the plan has the first choice that the calendar allow
 
     page = plan_page(career)
     row = page.lines()[ahead + 1]
-    trip = career.trip(location_before(career, week), place)
+    origins = forecasts_through(career, week + 1).map(forecast => forecast.from)
+    trip = career.trip(origins[ahead], place)
     expect row.contains("  {text}  ")
     expect printed_money(row)[0] == prize - trip.fare - trip.hotel - 350
-    expect location_before(career, week + 1) == place
+    expect origins[ahead + 1] == place
   })
 }

@@ -5,6 +5,7 @@ import ./calendar { WeekNumber, code_of, events_in, weeks_in_year }
 import ./career { Career }
 import ./commands { Mistake, Verb, View }
 import ./defense
+import ./forecasts { first_ruin }
 import ./goals
 import ./history
 import ./listings
@@ -194,7 +195,7 @@ fn reason_to_stop(career: Career) -> Text? {
   if is_newly_hurt { return "{career.player().surname()} is hurt." }
   if bulletin.has_missed_cut(career) { return "An entry was turned down." }
   if report.statement.closing < 0 { return "The account is overdrawn." }
-  if planner.money_warning(career, career.week()) is not none { return "The money is running out." }
+  if first_ruin(career, career.week()) is not none { return "The money is running out." }
   if goals.last_call(career) is some(reason) { return reason }
   if not events_in(closing).is_empty() and not career.plans.has(closing) {
     return "Nothing is planned for week {calendar.number_of(closing)}."

@@ -4,6 +4,8 @@ import ./body { Body }
 import ./calendar { Week, WeekNumber, code_of, events_in, number_of, weeks_in_year }
 import ./career { Career, first_week }
 import ./entries { Wish }
+import ./forecasts { Forecast }
+import ./money { dollars }
 import ./orders { Activity }
 import ./players { Player }
 
@@ -101,6 +103,10 @@ pub fn body_text(body: Body) -> Text {
 
 pub fn still_injured(career: Career, number: WeekNumber) -> Text {
   "{career.player().surname()} will still be injured in week {number}."
+}
+
+pub fn money_warning(ruin: Forecast) -> Text {
+  "Week {number_of(ruin.week)} could end the career, at {dollars(ruin.cash)}."
 }
 
 // Says where the player stands on the list that has accepted them.
