@@ -6,6 +6,7 @@ import ./forecasts { first_ruin }
 import ./goals
 import ./money { Statement, dollars }
 import ./ranking { PlayerId }
+import ./stops { Stop }
 import ./tiers { Tier }
 import ./tour { Played, deadline_weeks }
 import ./words { event_name, ordinal, points_text, section, signed }
@@ -128,16 +129,8 @@ fn statement_text(statement: Statement) -> Text {
   "{dollars(statement.closing)}, after {lines.join(", ")}."
 }
 
-// The week whose entries closed as the last one was played.
-fn just_closed(career: Career) -> Week { career.week() + deadline_weeks - 1 }
-
-pub fn has_missed_cut(career: Career) -> Bool {
-  week = just_closed(career)
-  not career.wishes_for(week).is_empty() and career.accepted_in(week) is none
-}
-
 fn entry_news(career: Career) -> List<Text> {
-  week = just_closed(career)
+  week = career.just_closed()
   accepted = career.accepted_in(week)
   var lines = List<Text>()
   for wish in career.wishes_for(week) {
@@ -160,11 +153,25 @@ fn entry_news(career: Career) -> List<Text> {
         "{career.player().surname()} will still be injured, and will be withdrawn with no fine."
       )
     }
-  } else if has_missed_cut(career) {
+  } else if career.has_missed_cut() {
     lines.push("Week {number_of(week)} is now free.")
   }
 
   lines
+}
+
+// Follows the last bulletin of a run that has stopped early.
+pub fn stop_notice(career: Career, stop: Stop) -> Text {
+  reason: Text = match stop {
+    :newly_hurt => "{career.player().surname()} is hurt."
+    :turned_down => "An entry was turned down."
+    :overdrawn => "The account is overdrawn."
+    :money_running_out => "The money is running out."
+    :goal_closing(goal) => "Entries for {goals.town_of(goal)} are about to close."
+    :nothing_planned(week) => "Nothing is planned for week {number_of(week)}."
+  }
+
+  section("Stopped", [reason])
 }
 
 // Ends a run of bulletins, by saying what the next `next` will do.

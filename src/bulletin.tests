@@ -15,7 +15,7 @@ test "the bulletin says which cut was missed, and where the player got in" {
   var career = new_career
   career.obey(:enter([choice(11, 0), choice(11, 3), choice(13, 0)]))
   play_weeks(edit career, 9)
-  expect not has_missed_cut(career)
+  expect not career.has_missed_cut()
   [missed, accepted] = entry_news(career) else panic("each wish has a line")
   expect missed.starts_with("Missed the cut at Indian Wells, whose list closed at ")
   expect accepted == "Accepted for week 11: Kyoto (Challenger 75, hard), main draw."
@@ -23,7 +23,7 @@ test "the bulletin says which cut was missed, and where the player got in" {
   play_weeks(edit career, 2)
   expect bulletin(career)
     .contains("{career.player().surname().pad_end(10)}Kyoto (Challenger 75, hard)\n          R32: ")
-  expect has_missed_cut(career) and entry_news(career).last() == "Week 13 is now free."
+  expect career.has_missed_cut() and entry_news(career).last() == "Week 13 is now free."
 }
 
 test "an entry from before an injury takes its place, with a warning that it won't be played" {

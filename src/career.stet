@@ -160,6 +160,14 @@ pub fn Career.wishes_for(self, week: Week) -> List<Wish> {
   if @plans.get(week) is some(:enter(wishes)) { wishes } else { [] }
 }
 
+// Returns the week whose entries closed as the last one was played.
+pub fn Career.just_closed(self) -> Week { @week() + deadline_weeks - 1 }
+
+// Whether every choice for that week was turned down.
+pub fn Career.has_missed_cut(self) -> Bool {
+  not @wishes_for(@just_closed()).is_empty() and @accepted_in(@just_closed()) is none
+}
+
 // `is_replay` is for an order from a save. Earlier builds let an injured player enter, and such an
 // entry took a place on its list, so it has to take it again.
 pub fn Career.obey(edit self, order: Order, is_replay: Bool = false) fails Refusal {

@@ -23,12 +23,11 @@ pub fn news(career: Career, report: Report) -> List<Text> {
   if career.goal is some(goal) { progress(career, goal) } else { [] }
 }
 
-// Returns why a run of weeks should stop, if this is the last chance to enter the goal's event.
-pub fn last_call(career: Career) -> Text? {
-  goal = try career.goal
-  if goal.deadline() != career.week() { return none }
-  if career.is_injured_in(goal.week) or entry_warning(career, goal) is none { return none }
-  "Entries for {town_of(goal)} are about to close."
+// Whether a goal's entries are about to close, and there's still something to mend in the entry.
+pub fn is_last_call(career: Career, goal: Goal) -> Bool {
+  goal.deadline() == career.week()
+    and not career.is_injured_in(goal.week)
+    and entry_flaw(career, goal) is not none
 }
 
 fn verdict(career: Career, goal: Goal) -> List<Text> {
@@ -52,14 +51,14 @@ fn progress(career: Career, goal: Goal) -> List<Text> {
   lines.append(cut_lines(career, goal))
   if career.is_injured_in(goal.week) {
     lines.push(words.still_injured(career, number_of(goal.week)))
-  } else if entry_warning(career, goal) is some(warning) {
-    lines.push(warning)
+  } else if entry_flaw(career, goal) is some(flaw) {
+    lines.push(flaw_text(goal, flaw))
   }
 
   lines
 }
 
-fn town_of(goal: Goal) -> Text { events_in(goal.week)[goal.wish.event].town }
+pub fn town_of(goal: Goal) -> Text { events_in(goal.week)[goal.wish.event].town }
 
 fn aim_text(goal: Goal) -> Text {
   "{if goal.wish.direct_only { "the main draw" } else { "a place" }} at {town_of(goal)}"
@@ -69,14 +68,23 @@ fn serves(wish: Wish, goal: Goal) -> Bool {
   wish.event == goal.wish.event and (goal.wish.direct_only or not wish.direct_only)
 }
 
-// Returns why the week's choices might not get the player there, even with the ranking for it.
-fn entry_warning(career: Career, goal: Goal) -> Text? {
+// Why the week's choices might not get the player to the goal, even with the ranking for it.
+type EntryFlaw = not_entered | main_draw_only | behind(event: Size)
+
+fn entry_flaw(career: Career, goal: Goal) -> EntryFlaw? {
   wishes = career.wishes_for(goal.week)
-  if not wishes.any(wish => wish.event == goal.wish.event) { return "You haven't entered it yet." }
-  at = wishes.find_where(wish => serves(wish, goal))
-    else return "You've entered only its main draw."
+  if not wishes.any(wish => wish.event == goal.wish.event) { return :not_entered }
+  at = wishes.find_where(wish => serves(wish, goal)) else return :main_draw_only
   ahead = try wishes[..at].first_where(wish => wish.event != goal.wish.event)
-  "You've put {events_in(goal.week)[ahead.event].town} ahead of it."
+  :behind(ahead.event)
+}
+
+fn flaw_text(goal: Goal, flaw: EntryFlaw) -> Text {
+  match flaw {
+    :not_entered => "You haven't entered it yet."
+    :main_draw_only => "You've entered only its main draw."
+    :behind(event) => "You've put {events_in(goal.week)[event].town} ahead of it."
+  }
 }
 
 fn cut_lines(career: Career, goal: Goal) -> List<Text> {

@@ -371,7 +371,7 @@ test "whatever is entered, a goal that's reached has its place, or else warned a
     page = flat(goal_page(career))
     is_warned =
       ["entered it yet.", "its main draw.", "ahead of it."].any(end => page.ends_with(end))
-    expect (last_call(career) is not none) == is_warned
+    expect career.goal is some(goal) and is_last_call(career, goal) == is_warned
 
     told = section_text(session.respond(edit career, "next").text, "Goal")
     is_listed = reply_to(career, ["list {code_of(week, event)}"]).contains("<- you")

@@ -1,11 +1,10 @@
 // Answers each line that the user types.
 import unicode
 import ./bulletin
-import ./calendar { WeekNumber, code_of, events_in, weeks_in_year }
+import ./calendar { WeekNumber, code_of, weeks_in_year }
 import ./career { Career }
 import ./commands { Mistake, Verb, View }
 import ./defense
-import ./forecasts { first_ruin }
 import ./goals
 import ./history
 import ./listings
@@ -14,7 +13,8 @@ import ./office
 import ./orders { Activity, Order, Refusal }
 import ./planner
 import ./rulebook
-import ./tour { Tour, deadline_weeks }
+import ./stops { reason_to_stop }
+import ./tour { Tour }
 import ./week_ranges { WeekRange, weeks_in }
 import ./words { section }
 import ./worth
@@ -175,33 +175,12 @@ fn play_on(edit career: Career, weeks: Int) -> Text {
     }
 
     if week < weeks and reason_to_stop(career) is some(reason) {
-      text.add(section("Stopped", [reason]))
+      text.add(bulletin.stop_notice(career, reason))
       break
     }
   }
 
   text + bulletin.outlook(career)
-}
-
-// Returns why the user should look before another week is played.
-fn reason_to_stop(career: Career) -> Text? {
-  report = try career.report
-  closing = career.week() + deadline_weeks
-  is_newly_hurt = match (report.condition_before, career.player().body.condition) {
-    (:fit, :aching(_, _)) | (:aching(_, _), :injured(_, _)) => true
-    else => false
-  }
-
-  if is_newly_hurt { return "{career.player().surname()} is hurt." }
-  if bulletin.has_missed_cut(career) { return "An entry was turned down." }
-  if report.statement.closing < 0 { return "The account is overdrawn." }
-  if first_ruin(career, career.week()) is not none { return "The money is running out." }
-  if goals.last_call(career) is some(reason) { return reason }
-  if not events_in(closing).is_empty() and not career.plans.has(closing) {
-    return "Nothing is planned for week {calendar.number_of(closing)}."
-  }
-
-  none
 }
 
 fn mistake_text(mistake: Mistake) -> Text {
