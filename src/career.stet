@@ -1,4 +1,6 @@
 // The user's player: their plans, their whereabouts and their money.
+part career/obeying, career/undo
+
 import ./body { Condition, Effort }
 import ./calendar { Week, WeekNumber, events_in, next_week_numbered, number_of, weeks_in_year }
 import ./coaching { Coach }
@@ -53,16 +55,6 @@ pub data Report {
 
 pub data SeasonEnd { rank: Int, points: Int, cash: Int }
 pub type Ending = broke | retired
-
-// All that an order can change, unless it's final, as it stood before that order.
-data Checkpoint {
-  account: Account,
-  style: Style,
-  coach: Coach,
-  guidance: Strength,
-  plans: Map<Week, Plan>,
-  goal: Goal?,
-}
 
 pub type Career {
   // The seed and the journal, which has every order that was obeyed and not undone, decide all the
@@ -168,119 +160,6 @@ pub fn Career.has_missed_cut(self) -> Bool {
   not @wishes_for(@just_closed()).is_empty() and @accepted_in(@just_closed()) is none
 }
 
-// `is_replay` is for an order from a save. Earlier builds let an injured player enter, and such an
-// entry took a place on its list, so it has to take it again.
-pub fn Career.obey(edit self, order: Order, is_replay: Bool = false) fails Refusal {
-  // An order that's refused changes nothing.
-  claim if fails { identical(self, old self) }
-
-  // A new entry is never taken for a week that an injury rules out.
-  claim if succeeds and not is_replay and order is :enter(choices) {
-    every choice in choices { not @is_injured_in(@week_numbered(choice.week)) }
-  }
-
-  claim if succeeds and order == :play_week { @follows_week(old self) }
-
-  // No other order issues a statement, or changes the rankings or anyone else's entry.
-  claim if order != :play_week {
-    @report == old @report and @tour.at_most_withdrew(@id, old @tour)
-  }
-
-  // Setting or dropping a goal changes no result, entry or cash.
-  claim if order is :set_goal(_) | :drop_goal {
-    identical(self, Career {
-      ..old self,
-      goal: @goal,
-      journal: @journal,
-      checkpoints: @checkpoints,
-    })
-  }
-
-  // A goal stays until it's replaced or dropped, or its entries close and it goes to the bulletin.
-  claim if succeeds {
-    match order {
-      :set_goal(choice) => @goal == Goal { week: @week_numbered(choice.week), wish: choice.wish }
-      :drop_goal => @goal is none
-      :play_week if old @goal is some(goal) and not @is_open(goal.week) =>
-        @goal is none and @report?.closed_goal == goal
-      :play_week => @goal == old @goal and @report?.closed_goal is none
-      else => @goal == old @goal
-    }
-  }
-
-  if @ending() is not none { fail Refusal.career_over }
-  checkpoint = if @is_final(order) { none } else { @checkpoint() }
-  if checkpoint is none { @checkpoints.clear() }
-  match order {
-    :enter(choices) => @enter(choices, is_replay)
-    :withdraw(number) => @withdraw(number)
-    :schedule(numbers, activity) => @schedule(numbers, activity)
-    :travel(style) => @style = style
-    :hire(coach) => @hire(coach)
-    :play_week => @play_week()
-    :set_goal(choice) => @goal = Goal { week: @open_week_of(choice), wish: choice.wish }
-    :drop_goal => @goal = none
-  }
-
-  @journal.push(order)
-  if checkpoint is some(before) { @checkpoints.push(before) }
-}
-
-// Whether an order, and so every one before it, can't be undone. Playing a week shows who has
-// entered and issues a statement, and nobody may join an entry list once it has closed.
-fn Career.is_final(self, order: Order) -> Bool {
-  match order {
-    :play_week => true
-    :withdraw(number) => @accepted_in(@week_numbered(number)) is not none
-    :enter(_) | :schedule(_, _) | :travel(_) | :hire(_) | :set_goal(_) | :drop_goal => false
-  }
-}
-
-fn Career.checkpoint(self) -> Checkpoint {
-  Checkpoint {
-    account: @account,
-    style: @style,
-    coach: @coach,
-    guidance: @player().guidance,
-    plans: @plans,
-    goal: @goal,
-  }
-}
-
-// Takes back the last order, and returns it.
-pub fn Career.undo(edit self) -> Order fails Refusal {
-  // An undo that's refused changes nothing.
-  claim if fails { identical(self, old self) }
-
-  // No undo reopens a week, takes back a statement, or puts anyone on a list or off one.
-  claim @tour.differs_only_in_players(old @tour) and @report == old @report
-
-  if @ending() is not none { fail Refusal.career_over }
-  before = @checkpoints.pop() else fail Refusal.nothing_to_undo
-  @account = before.account
-  @style = before.style
-  @coach = before.coach
-  @tour.players[@id].guidance = before.guidance
-  @plans = before.plans
-  @goal = before.goal
-  @journal.pop() else panic("every checkpoint has its order")
-}
-
-// Nothing calls this, which is here for its claim. An order that's obeyed can be undone, unless it
-// plays a week or takes the player off an entry list. That leaves the very same career, down to its
-// journal and what can be undone next.
-pub fn undo_reverses(start: Career, order: Order, is_replay: Bool) -> ProofOnly<Bool> {
-  claim result
-
-  var career = copy start
-  career.obey(order, is_replay) catch _ { return proof_only(identical(career, start)) }
-  leaves_list =
-    order is :withdraw(number) and start.accepted_in(start.week_numbered(number)) is not none
-  must_stand = order == :play_week or leaves_list
-  undone = career.undo() catch _ { return proof_only(must_stand) }
-  proof_only(not must_stand and undone == order and identical(career, start))
-}
-
 // Whether this career is one week on from `before`.
 spec fn Career.follows_week(self, before: Career) -> Bool {
   played = @tour.last_week else return false
@@ -302,72 +181,6 @@ spec fn Career.follows_week(self, before: Career) -> Bool {
     and is_entry_fair
     and is_cash_explained
     and played.extends(@id, before.results(), @results())
-}
-
-// Returns a choice's week, or fails unless its event exists and is still taking entries.
-fn Career.open_week_of(self, choice: Choice) -> Week {
-  week = @week_numbered(choice.week)
-  if choice.wish.event >= events_in(week).size { fail Refusal.no_such_event(choice) }
-  if not @is_open(week) { fail Refusal.entries_closed(choice.week) }
-  week
-}
-
-// Replaces the plans for each week that the choices name.
-fn Career.enter(edit self, choices: [Choice], is_replay: Bool) {
-  // No choice may be listed twice.
-  claim if succeeds { choices.all_distinct(choice => choice) }
-
-  var wishes = Map<Week, List<Wish>>()
-  for done, choice in choices {
-    invariant choices[..done].all_distinct(each => each)
-    invariant every each in choices[..done] {
-      wishes.get(@week_numbered(each.week)) is some(earlier) and earlier.has(each.wish)
-    }
-
-    week = @open_week_of(choice)
-    edit listed = wishes.get_or_insert(week, [])
-    if listed.has(choice.wish) { fail Refusal.listed_twice(choice) }
-    listed.push(choice.wish)
-  }
-
-  // This comes last, so that any other reason is given first.
-  ruled_out = choices.first_where(choice => @is_injured_in(@week_numbered(choice.week)))
-  if not is_replay and ruled_out is some(choice) { fail Refusal.still_injured(choice.week) }
-
-  for week, listed in wishes { @plans[week] = :enter(listed) }
-}
-
-fn Career.withdraw(edit self, number: WeekNumber) {
-  week = @week_numbered(number)
-  if @accepted_in(week) is not none {
-    @tour.withdraw(@id, week)
-    if @player().body.condition == :fit {
-      @account.post(Line { item: :fine, amount: -withdrawal_fine })
-    }
-  } else if not @is_open(week) or @wishes_for(week).is_empty() {
-    fail Refusal.not_entered(number)
-  }
-
-  _ = @plans.swap_remove(week)
-}
-
-fn Career.schedule(edit self, numbers: [WeekNumber], activity: Activity) {
-  for number in numbers {
-    if @accepted_in(@week_numbered(number)) is not none { fail Refusal.already_accepted(number) }
-  }
-
-  for number in numbers { @plans[@week_numbered(number)] = :off(activity) }
-}
-
-fn Career.hire(edit self, coach: Coach) {
-  if coach == @coach { return }
-  if coach != :nobody {
-    if coach.signing_fee() > @account.balance { fail Refusal.cannot_afford(coach) }
-    @account.post(Line { item: :signing, amount: -coach.signing_fee() })
-  }
-
-  @coach = coach
-  @tour.players[@id].guidance = coach.guidance
 }
 
 // A club pays more for a bigger name, as far as its budget goes. For a later week, this supposes
