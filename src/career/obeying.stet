@@ -1,6 +1,8 @@
 // Checks each of the user's orders, and carries it out or refuses it.
 part of career
 
+pub const withdrawal_fine = 500
+
 // `is_replay` is for an order from a save. Earlier builds let an injured player enter, and such an
 // entry took a place on its list, so it has to take it again.
 pub fn Career.obey(edit self, order: Order, is_replay: Bool = false) fails Refusal {
