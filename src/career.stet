@@ -10,7 +10,6 @@ import ./money { Account, Line, Statement }
 import ./orders { Activity, Base, Choice, Order, Refusal }
 import ./players { Player, retirement_age }
 import ./ranking { PlayerId, Result }
-import ./tennis { Strength }
 import ./tour { Instructions, Tour, deadline_weeks }
 import ./travel { Location, Style, Trip }
 
@@ -58,6 +57,9 @@ pub type Career {
   // The next bulletin's statement starts where the last one's ended, so none goes unreported.
   claim @account.opening == (@report?.statement.closing else starting_cash)
 
+  // The tour knows nothing of coaches, so the player carries the guidance into each match.
+  claim @tour.players[@id].guidance == @coach.guidance
+
   // A goal never outlasts its entries.
   claim if @goal is some(goal) { goal.week >= @tour.week() + 2 }
 
@@ -82,6 +84,7 @@ pub fn Career.new(seed: u64) -> Career {
   player.age = starting_age
   player.talent += par - starting_practice - player.level()
   player.practice = [100 * starting_practice; 3]
+  player.guidance = Coach.nobody.guidance
   player.body.condition = :fit
   location = Location { country: player.home, town: none }
   Career { seed, tour: world, id, account: Account.new(starting_cash), location }

@@ -123,6 +123,10 @@ fn Career.hire(edit self, coach: Coach) {
     @account.post(Line { item: :signing, amount: -coach.signing_fee() })
   }
 
+  @set_coach(coach)
+}
+
+fn Career.set_coach(edit self, coach: Coach) {
   @coach = coach
   @tour.players[@id].guidance = coach.guidance
 }

@@ -6,20 +6,12 @@ data Checkpoint {
   account: Account,
   style: Style,
   coach: Coach,
-  guidance: Strength,
   plans: Map<Week, Plan>,
   goal: Goal?,
 }
 
 fn Career.checkpoint(self) -> Checkpoint {
-  Checkpoint {
-    account: @account,
-    style: @style,
-    coach: @coach,
-    guidance: @player().guidance,
-    plans: @plans,
-    goal: @goal,
-  }
+  Checkpoint { account: @account, style: @style, coach: @coach, plans: @plans, goal: @goal }
 }
 
 // Whether an order, and so every one before it, can't be undone. Playing a week shows who has
@@ -44,8 +36,7 @@ pub fn Career.undo(edit self) -> Order fails Refusal {
   before = @checkpoints.pop() else fail Refusal.nothing_to_undo
   @account = before.account
   @style = before.style
-  @coach = before.coach
-  @tour.players[@id].guidance = before.guidance
+  @set_coach(before.coach)
   @plans = before.plans
   @goal = before.goal
   @journal.pop() else panic("every checkpoint has its order")
