@@ -1,5 +1,5 @@
 // The bulletin that follows each week.
-import ./calendar { Week, events_in, number_of }
+import ./calendar { Week, events_in, number_of, town_of }
 import ./career { Career, Report, overdraft_limit }
 import ./defense
 import ./forecasts { first_ruin }
@@ -88,9 +88,7 @@ fn ranking_change(career: Career, report: Report) -> Text {
   if career.rank() < report.best_rank_before { text.add(" A new best!") }
   for result in career.results() {
     if result.expires() == career.week() and result.points > 0 {
-      text.add(
-        " Expired: {result.points} from last year's {events_in(result.week)[result.event].town}."
-      )
+      text.add(" Expired: {result.points} from last year's {result.town()}.")
     }
   }
 
@@ -102,7 +100,7 @@ fn body_news(career: Career, report: Report) -> List<Text> {
   var text = words.body_text(body)
   if report.condition_before != :fit and body.condition == :fit { text.add(" Fully recovered.") }
   if report.forced_out_of is some(event) {
-    text.add(" Withdrawn from {events_in(career.week())[event].town}, with no fine.")
+    text.add(" Withdrawn from {town_of(career.week(), event)}, with no fine.")
   }
 
   var lines: List<Text> = [text]
@@ -142,7 +140,7 @@ fn entry_news(career: Career) -> List<Text> {
       else panic("an event only turns a player away when it's full")
     draw = if wish.direct_only { "main draw" } else { "list" }
     lines.push(
-      "Missed the cut at {events_in(week)[wish.event].town}, whose {draw} closed at {ordinal(last_in)}."
+      "Missed the cut at {town_of(week, wish.event)}, whose {draw} closed at {ordinal(last_in)}."
     )
   }
 
@@ -167,7 +165,7 @@ pub fn stop_notice(career: Career, stop: Stop) -> Text {
     :turned_down => "An entry was turned down."
     :overdrawn => "The account is overdrawn."
     :money_running_out => "The money is running out."
-    :goal_closing(goal) => "Entries for {goals.town_of(goal)} are about to close."
+    :goal_closing(goal) => "Entries for {goal.town()} are about to close."
     :nothing_planned(week) => "Nothing is planned for week {number_of(week)}."
   }
 

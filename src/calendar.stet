@@ -26,6 +26,10 @@ pub data Event { town: Text, country: Country, tier: Tier, surface: Surface }
 // Returns a week's tournaments, the biggest first. An event is known by its position here.
 pub fn events_in(week: Week) -> [Event] { season[number_of(week) - 1] }
 
+pub fn event_at(week: Week, event: Size) -> read Event { events_in(week)[event] }
+pub fn town_of(week: Week, event: Size) -> Str { event_at(week, event).town }
+pub fn tier_of(week: Week, event: Size) -> Tier { event_at(week, event).tier }
+
 // Returns the name by which the user enters an event, such as "12b".
 pub fn code_of(week: Week, event: Size) -> Text { "{number_of(week)}{Char(u8('a' + event))}" }
 

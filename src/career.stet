@@ -3,7 +3,10 @@
 part career/obeying, career/undo, career/costs, career/playing, career/ending
 
 import ./body { Condition, Effort }
-import ./calendar { Week, WeekNumber, events_in, next_week_numbered, number_of, weeks_in_year }
+import ./calendar {
+  Week, WeekNumber, event_at, events_in, next_week_numbered, number_of, tier_of, town_of,
+  weeks_in_year,
+}
 import ./coaching { Coach }
 import ./entries { Wish }
 import ./money { Account, Line, Statement }
@@ -29,6 +32,8 @@ pub type Engagement = tournament(event: Size) | off(Activity)
 
 // A cut that the user is aiming for. It enters nothing.
 pub data Goal { week: Week, wish: Wish }
+
+pub fn Goal.town(self) -> Str { town_of(@week, @wish.event) }
 
 // Returns the week on whose Monday the entries close.
 pub fn Goal.deadline(self) -> Week { @week - deadline_weeks }
@@ -130,7 +135,7 @@ pub fn Career.places_off_main_draw(self, week: Week, event: Size) -> Int {
 
   lists = @tour.entries_for(week) else panic("an accepted player is on a closed list")
   position = lists.players_in(event).find(@id) else panic("the player is on this list")
-  max(position + 1 - events_in(week)[event].tier.direct_places(), 0)
+  max(position + 1 - tier_of(week, event).direct_places(), 0)
 }
 
 pub fn Career.wishes_for(self, week: Week) -> List<Wish> {

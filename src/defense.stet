@@ -1,6 +1,6 @@
 // The points that are about to fall off the record, and what that would do to the ranking.
 import unicode
-import ./calendar { Week, events_in, number_of }
+import ./calendar { Week, number_of }
 import ./career { Career }
 import ./ranking { Result, Standing, best_first, is_ahead, results_counted }
 import ./words { ordinal, points_text }
@@ -31,7 +31,7 @@ pub fn warning(career: Career) -> Text {
   var falling = List<Text>()
   for week in career.week()..=last {
     result = to_defend(career, week) else continue
-    falling.push("{result.points} in week {number_of(week)} ({events_in(week)[result.event].town})")
+    falling.push("{result.points} in week {number_of(week)} ({result.town()})")
   }
 
   if falling.is_empty() { return "Nothing expires in the next {warning_weeks} weeks." }

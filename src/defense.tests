@@ -1,3 +1,4 @@
+import ./calendar { events_in }
 import ./helpers { flat, for_each_week, new_career, play_weeks }
 
 test "the points that are forecast are the points that an idle player is left with" {

@@ -1,6 +1,6 @@
 // Where the current plans lead, and what they leave in the bank, if last year's cuts hold and the
 // player loses each first match.
-import ./calendar { Week, events_in }
+import ./calendar { Week, events_in, tier_of }
 import ./career { Career, Engagement, Itinerary, overdraft_limit }
 import ./entries { Wish }
 import ./prospects { prospect_in }
@@ -36,7 +36,7 @@ fn worst_income(career: Career, week: Week, itinerary: Itinerary) -> Int {
 
   bills = itinerary.lines.sum(line => line.amount)
   :tournament(event) = itinerary.engagement else return bills
-  tier = events_in(week)[event].tier
+  tier = tier_of(week, event)
   is_direct = prospect_in(career, week, event) == :direct
   bills + tier.prize(if is_direct { first_round(tier) } else { :qualifying_1 })
 }

@@ -1,5 +1,5 @@
 // What it would take to make the cut that the user is aiming for.
-import ./calendar { code_of, events_in, number_of }
+import ./calendar { code_of, number_of, town_of }
 import ./career { Career, Goal, Report }
 import ./entries { Wish }
 import ./forecasts { planned_engagement }
@@ -58,10 +58,8 @@ fn progress(career: Career, goal: Goal) -> List<Text> {
   lines
 }
 
-pub fn town_of(goal: Goal) -> Text { events_in(goal.week)[goal.wish.event].town }
-
 fn aim_text(goal: Goal) -> Text {
-  "{if goal.wish.direct_only { "the main draw" } else { "a place" }} at {town_of(goal)}"
+  "{if goal.wish.direct_only { "the main draw" } else { "a place" }} at {goal.town()}"
 }
 
 fn serves(wish: Wish, goal: Goal) -> Bool {
@@ -83,7 +81,7 @@ fn flaw_text(goal: Goal, flaw: EntryFlaw) -> Text {
   match flaw {
     :not_entered => "You haven't entered it yet."
     :main_draw_only => "You've entered only its main draw."
-    :behind(event) => "You've put {events_in(goal.week)[event].town} ahead of it."
+    :behind(event) => "You've put {town_of(goal.week, event)} ahead of it."
   }
 }
 
@@ -133,7 +131,7 @@ fn ways_to_make_up(career: Career, goal: Goal, needed: Int) -> List<Text> {
   alone = starts.filter_map(start => {
     lowest = try start.finishes()
       .first_where(stage => is_enough(career, goal, [start.result_at(stage)], needed))
-    "{lowest.short} at {events_in(start.week)[start.event].town}"
+    "{lowest.short} at {town_of(start.week, start.event)}"
   })
 
   together = common_finishes.first_where(

@@ -1,3 +1,4 @@
+import ./calendar { events_in }
 import ./helpers {
   choice, flat, for_each_week, injured_career, new_career, overworked_career, play_weeks, reply_to,
   section_text, started_direct,

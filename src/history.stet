@@ -1,6 +1,5 @@
 // A career's seasons, and the verdict at its end.
 import unicode
-import ./calendar { events_in }
 import ./career { Career, Ending, SeasonEnd, overdraft_limit }
 import ./money { dollars }
 import ./words { ordinal, section }
@@ -15,7 +14,7 @@ pub fn history_page(career: Career) -> Text {
       "{end.points}",
       "{played.size}",
       "{played.count(result => result.stage == :title)}",
-      dollars(played.sum(result => events_in(result.week)[result.event].tier.prize(result.stage))),
+      dollars(played.sum(result => result.prize())),
       dollars(end.cash),
     ])
   }
@@ -34,10 +33,8 @@ fn titles(career: Career) -> List<Text> {
   won = career.results()
     .filter(result => result.stage == :title and words.season_of(result.week) >= 1)
   if won.is_empty() { return [] }
-  names = won.sorted_by(result => -Int(result.points)).map(result => {
-    "{events_in(result.week)[result.event].town} ({result.points})"
-  })
-
+  names =
+    won.sorted_by(result => -Int(result.points)).map(result => "{result.town()} ({result.points})")
   ["{names.join(", ")}."]
 }
 

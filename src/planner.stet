@@ -1,6 +1,6 @@
 // The screens for planning ahead: the calendar, and what the current plans will cost.
 import unicode
-import ./calendar { Week, WeekNumber, code_of, events_in, number_of, weeks_in_year }
+import ./calendar { Week, WeekNumber, code_of, events_in, number_of, town_of, weeks_in_year }
 import ./career { Career }
 import ./defense
 import ./forecasts { first_ruin, forecasts_through, planned_engagement }
@@ -35,7 +35,7 @@ fn week_page(career: Career, week: Week, from: Location) -> Text {
   var title = words.week_name(week, career.week())
   if not career.is_open(week) { title.add(", entries closed") }
   if defense.to_defend(career, week) is some(result) {
-    title.add(", defending {result.points} from {events_in(week)[result.event].town}")
+    title.add(", defending {result.points} from {result.town()}")
   }
 
   if events_in(week).is_empty() { return "\nNo tournaments in {title}.\n" }
@@ -95,10 +95,10 @@ fn short_plan(career: Career, week: Week) -> Text {
   match planned_engagement(career, week) {
     :off(_) if codes.is_empty() => words.plan_text(career, week)
     :off(activity) => "{words.activity_text(activity)} ({codes} unlikely)"
-    :tournament(event) if career.is_open(week) => "entering {events_in(week)[event].town} ({codes})"
+    :tournament(event) if career.is_open(week) => "entering {town_of(week, event)} ({codes})"
     :tournament(event) => {
       draw = if career.places_off_main_draw(week, event) > 0 { "qualifying" } else { "main draw" }
-      "{events_in(week)[event].town}, {draw}"
+      "{town_of(week, event)}, {draw}"
     }
   }
 }

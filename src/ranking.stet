@@ -1,5 +1,5 @@
 // What a player's results are worth, and the order that this puts the players in.
-import ./calendar { Week }
+import ./calendar { Week, tier_of, town_of }
 import ./tiers { Stage }
 
 const weeks_valid = 52
@@ -9,6 +9,9 @@ pub const results_counted = 18
 pub type PlayerId = Size
 
 pub data Result { week: Week, event: Size, stage: Stage, points: u16 }
+
+pub fn Result.town(self) -> Str { town_of(@week, @event) }
+pub fn Result.prize(self) -> Int { tier_of(@week, @event).prize(@stage) }
 
 // Returns the first Monday on which a result no longer counts. That's the one after the same
 // tournament has been played again.

@@ -1,7 +1,7 @@
 // The whole tour, a week at a time.
 import random { Rng }
 import ./body { Effort }
-import ./calendar { Event, Week, events_in, number_of, weeks_in_year }
+import ./calendar { Event, Week, events_in, number_of, tier_of, weeks_in_year }
 import ./draws { Tournament }
 import ./entries { Entries, Wish }
 import ./players { Player, debut_age, new_player, retirement_age }
@@ -316,7 +316,7 @@ fn Played.results(self, players: Size) -> List<Result?> {
       }
     }
 
-    tier = events_in(@week)[event].tier
+    tier = tier_of(@week, event)
     finishes = tournament.finishes()
     for done, finish in finishes {
       invariant earned.size == players

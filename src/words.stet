@@ -1,7 +1,7 @@
 // Phrases that several screens share.
 import unicode/wrapping
 import ./body { Body }
-import ./calendar { Week, WeekNumber, code_of, events_in, number_of, weeks_in_year }
+import ./calendar { Week, WeekNumber, event_at, number_of, weeks_in_year }
 import ./career { Career, first_week }
 import ./entries { Wish }
 import ./forecasts { Forecast }
@@ -56,7 +56,7 @@ pub fn week_name(week: Week, now: Week) -> Text {
 }
 
 pub fn event_name(week: Week, index: Size) -> Text {
-  event = events_in(week)[index]
+  event = event_at(week, index)
   "{event.town} ({event.tier.title}, {event.surface.name})"
 }
 

@@ -1,6 +1,6 @@
 // What each finish in an event would earn, and what that would do to the ranking.
 import unicode
-import ./calendar { Week, code_of, events_in }
+import ./calendar { Week, code_of, events_in, tier_of }
 import ./career { Career }
 import ./defense
 import ./money { dollars }
@@ -14,7 +14,7 @@ import ./words
 // An event that the player might play, starting in the main draw or else in qualifying.
 pub data Start { week: Week, event: Size, is_direct: Bool }
 
-fn Start.tier(self) -> Tier { events_in(@week)[@event].tier }
+fn Start.tier(self) -> Tier { tier_of(@week, @event) }
 
 // Returns each way that it could end, the lowest first.
 pub fn Start.finishes(self) -> List<Stage> {

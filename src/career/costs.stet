@@ -8,7 +8,7 @@ pub data Itinerary { engagement: Engagement, location: Location, trip: Trip, lin
 
 pub fn Career.itinerary(self, week: Week, engagement: Engagement, from: Location) -> Itinerary {
   location = match engagement {
-    :tournament(event) => travel.venue(events_in(week)[event])
+    :tournament(event) => travel.venue(event_at(week, event))
     :off(activity) if base_of(activity) == :away => from
     :off(_) => Location { country: @player().home, town: none }
   }

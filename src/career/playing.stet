@@ -42,10 +42,7 @@ fn Career.play_week(edit self) {
   _ = @plans.swap_remove(week)
 
   if @result_in(week) is some(result) {
-    @account.post(Line {
-      item: :prize,
-      amount: events_in(week)[result.event].tier.prize(result.stage),
-    })
+    @account.post(Line { item: :prize, amount: result.prize() })
   }
 
   for line in itinerary.lines { @account.post(line) }
