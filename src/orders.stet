@@ -3,6 +3,7 @@ import ./calendar { Surface, WeekNumber }
 import ./coaching { Coach }
 import ./entries { Wish }
 import ./travel { Style }
+import ./week_ranges { WeekRange }
 
 // Where a week without a tournament is spent. `away` is wherever the player already is.
 pub type Base = home | away
@@ -28,6 +29,7 @@ pub type Refusal =
   | listed_twice(Choice)
   | entries_closed(WeekNumber)
   | still_injured(WeekNumber)
+  | runs_backwards(WeekRange)
   | already_accepted(WeekNumber)
   | not_entered(WeekNumber)
   | cannot_afford(Coach)

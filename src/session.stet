@@ -3,7 +3,7 @@ import unicode
 import ./bulletin
 import ./calendar { WeekNumber, code_of, weeks_in_year }
 import ./career { Career }
-import ./commands { Mistake, Verb, View }
+import ./commands { Command, Mistake, Verb, View }
 import ./defense
 import ./goals
 import ./history
@@ -61,13 +61,19 @@ pub fn respond(edit career: Career, line: Str) -> Reply {
   claim before Career.obey(_, _, is_replay) { not is_replay }
 
   parsed = commands.parse(line) catch mistake { return Reply { text: mistake_text(mistake) } }
-  match parsed else return Reply { text: "" } {
-    :order(order) => Reply { text: carry_out(edit career, order) }
-    :schedule(ranges, activity) => Reply { text: schedule(edit career, ranges, activity) }
-    :next(weeks) => Reply { text: play_on(edit career, weeks) }
-    :undo => Reply { text: take_back(edit career) }
-    :show(view) => Reply { text: show(career, view) }
-    :quit => Reply { text: "", is_last: true }
+  command = parsed else return Reply { text: "" }
+  text = answer(edit career, command) catch refusal { "{refusal_text(career, refusal)}\n" }
+  Reply { text, is_last: command == :quit }
+}
+
+fn answer(edit career: Career, command: Command) -> Text fails Refusal {
+  match command {
+    :order(order) => carry_out(edit career, order)
+    :schedule(ranges, activity) => schedule(edit career, ranges, activity)
+    :next(weeks) => play_on(edit career, weeks)
+    :undo => take_back(edit career)
+    :show(view) => show(career, view)
+    :quit => ""
   }
 }
 
@@ -104,10 +110,10 @@ fn schedule(edit career: Career, ranges: [WeekRange], activity: Activity) -> Tex
     }
   }
 
-  if career.ending() is not none { return "{refusal_text(career, :career_over)}\n" }
+  // `obey` would check this only after the ranges, and a finished career is the first reason given.
+  career.refuse_if_over()
   if ranges.first_where(range => range.runs_backwards(career.week())) is some(slip) {
-    return "Weeks {slip.first}-{slip.last} run backwards. "
-      + "If you mean it, type {slip.first}-{weeks_in_year} 1-{slip.last}.\n"
+    fail Refusal.runs_backwards(slip)
   }
 
   carry_out(edit career, :schedule(weeks_in(ranges), activity))
@@ -118,33 +124,32 @@ fn carry_out(edit career: Career, order: Order) -> Text {
   claim Tour.play_week.calls.size == career.week() - (old career).week()
 
   cash_before = career.account.balance
-  career.obey(order) catch refusal { return refusal_text(career, refusal) + "\n" }
-  text = confirmation(career, order)
-  paid = cash_before - career.account.balance
-  if order == :play_week or paid == 0 { return text }
-  "{text}That cost {dollars(paid)}, which leaves {dollars(career.account.balance)}.\n"
+  career.obey(order)
+  confirmation(career, order, cash_before)
 }
 
 fn take_back(edit career: Career) -> Text {
   cash_before = career.account.balance
-  order = career.undo() catch refusal { return refusal_text(career, refusal) + "\n" }
-  text = "Undone.\n{confirmation(career, order)}"
-  returned = career.account.balance - cash_before
-  if returned == 0 { return text }
-  "{text}That returns {dollars(returned)}, which leaves {dollars(career.account.balance)}.\n"
+  order = career.undo()
+  "Undone.\n{confirmation(career, order, cash_before)}"
 }
 
-// Says how the things that an order is about now stand.
-fn confirmation(career: Career, order: Order) -> Text {
-  match order {
+// Says how the things that an order is about now stand, and what that has cost or returned.
+fn confirmation(career: Career, order: Order, cash_before: Int) -> Text {
+  text = match order {
     :enter(choices) => plans_text(career, Set.of(choices.map(choice => choice.week)).keys())
     :withdraw(week) => plans_text(career, [week])
     :schedule(weeks, _) => plans_text(career, weeks)
     :travel(_) => "From now on you travel {career.style.name}.\n"
     :hire(_) => "{career.player().surname()} now has {career.coach.title}.\n"
-    :play_week => bulletin.bulletin(career)
+    :play_week => return bulletin.bulletin(career)  // It has its own account of the cash.
     :set_goal(_) | :drop_goal => goals.goal_page(career)
   }
+
+  paid = cash_before - career.account.balance
+  if paid == 0 { return text }
+  change = if paid > 0 { "cost {dollars(paid)}" } else { "returns {dollars(-paid)}" }
+  "{text}That {change}, which leaves {dollars(career.account.balance)}.\n"
 }
 
 fn plans_text(career: Career, numbers: [WeekNumber]) -> Text {
@@ -163,8 +168,6 @@ fn plans_text(career: Career, numbers: [WeekNumber]) -> Text {
 }
 
 fn play_on(edit career: Career, weeks: Int) -> Text {
-  if career.ending() is not none { return "{refusal_text(career, :career_over)}\n" }
-
   var text = ""
   for week in 1..=weeks {
     text.add(carry_out(edit career, :play_week))
@@ -196,6 +199,8 @@ fn refusal_text(career: Career, refusal: Refusal) -> Text {
     :listed_twice(choice) => "{code_of(choice.week - 1, choice.wish.event)} is listed twice."
     :entries_closed(week) => "Entries for week {week} have closed."
     :still_injured(week) => words.still_injured(career, week)
+    :runs_backwards(range) => "Weeks {range.first}-{range.last} run backwards. "
+      + "If you mean it, type {range.first}-{weeks_in_year} 1-{range.last}."
     :already_accepted(week) => "You're on an entry list in week {week}. Type withdraw {week} first."
     :cannot_afford(coach) =>
       "It takes {dollars(coach.signing_fee())} in hand to sign {coach.title}."

@@ -10,3 +10,7 @@ pub fn Career.ending(self) -> Ending? {
   if (try @report).statement.closing < -overdraft_limit { return :broke }
   if @player().age >= retirement_age { :retired } else { none }
 }
+
+pub fn Career.refuse_if_over(self) fails Refusal {
+  if @ending() is not none { fail Refusal.career_over }
+}

@@ -43,7 +43,7 @@ pub fn Career.obey(edit self, order: Order, is_replay: Bool = false) fails Refus
     }
   }
 
-  if @ending() is not none { fail Refusal.career_over }
+  @refuse_if_over()
   checkpoint = if @is_final(order) { none } else { @checkpoint() }
   if checkpoint is none { @checkpoints.clear() }
   match order {

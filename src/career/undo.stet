@@ -32,7 +32,7 @@ pub fn Career.undo(edit self) -> Order fails Refusal {
   // No undo reopens a week, takes back a statement, or puts anyone on a list or off one.
   claim @tour.differs_only_in_players(old @tour) and @report == old @report
 
-  if @ending() is not none { fail Refusal.career_over }
+  @refuse_if_over()
   before = @checkpoints.pop() else fail Refusal.nothing_to_undo
   @account = before.account
   @style = before.style
