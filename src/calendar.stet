@@ -12,6 +12,11 @@ pub type WeekNumber = Int where 1 <= it <= weeks_in_year
 
 pub fn number_of(week: Week) -> WeekNumber { week.floor_mod(weeks_in_year) + 1 }
 
+// Returns the number of a later week. After 52 comes 1.
+pub fn number_after(number: WeekNumber, weeks: Int) -> WeekNumber {
+  (number - 1 + weeks).floor_mod(weeks_in_year) + 1
+}
+
 // Returns the first week with this number, counting from `now` itself.
 pub fn next_week_numbered(number: WeekNumber, now: Week) -> Week {
   claim now <= result < now + 52 and number_of(result) == number
@@ -31,7 +36,9 @@ pub fn town_of(week: Week, event: Size) -> Str { event_at(week, event).town }
 pub fn tier_of(week: Week, event: Size) -> Tier { event_at(week, event).tier }
 
 // Returns the name by which the user enters an event, such as "12b".
-pub fn code_of(week: Week, event: Size) -> Text { "{number_of(week)}{Char(u8('a' + event))}" }
+pub fn event_code(number: WeekNumber, event: Size) -> Text { "{number}{Char(u8('a' + event))}" }
+
+pub fn code_of(week: Week, event: Size) -> Text { event_code(number_of(week), event) }
 
 // A run of tournaments in one country: its first week, and a town for each week.
 type Swing = (WeekNumber, Tier, Surface, Country, Text)

@@ -17,6 +17,12 @@ test "the four majors head their weeks, every season" {
   expect majors.all(event => event.tier == :major)
 }
 
+test number_after {
+  7, 0  => 7
+  50, 2 => 52
+  50, 3 => 1
+}
+
 test next_week_numbered {
   1, 0    => 0
   5, 104  => 108

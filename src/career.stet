@@ -114,6 +114,13 @@ pub fn Career.week_numbered(self, number: WeekNumber) -> Week {
   next_week_numbered(number, @week())
 }
 
+// Returns a choice's week, or fails if that week has no such event.
+pub fn Career.week_of(self, choice: Choice) -> Week fails Refusal {
+  week = @week_numbered(choice.week)
+  if choice.wish.event >= events_in(week).size { fail Refusal.no_such_event(choice) }
+  week
+}
+
 pub fn Career.is_open(self, week: Week) -> Bool {
   // While a week can still be entered, it has no entry list that a screen could show.
   claim if result { @tour.entries_for(week) is none }

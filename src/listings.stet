@@ -1,7 +1,7 @@
 // The screens about the rest of the tour: rankings, entry lists and results.
 import unicode
 import ./bulletin { entrant_name }
-import ./calendar { code_of, events_in, number_of }
+import ./calendar { code_of, event_at, number_of }
 import ./career { Career }
 import ./orders { Choice }
 import ./ranking { PlayerId }
@@ -42,9 +42,9 @@ pub fn rankings_page(career: Career, around: Int?) -> Text {
 }
 
 pub fn entry_list_page(career: Career, choice: Choice) -> Text {
-  week = career.week_numbered(choice.week)
+  week = career.week_of(choice)
   index = choice.wish.event
-  event = events_in(week).get(index) else return "There's no event {code_of(week, index)}.\n"
+  event = event_at(week, index)
   lists = career.tour.entries_for(week)
     else return "Nobody knows who will enter {event.town} until its deadline has passed.\n"
 

@@ -1,5 +1,5 @@
 // The decisions that the user can make. Nothing else changes a career, except undoing one.
-import ./calendar { Surface, WeekNumber }
+import ./calendar { Surface, WeekNumber, event_code }
 import ./coaching { Coach }
 import ./entries { Wish }
 import ./travel { Style }
@@ -13,6 +13,8 @@ pub type Activity = rest(Base) | train(Surface, Base) | league
 
 // An entry in the tournament of a week. A week's number means the next week that has it.
 pub data Choice { week: WeekNumber, wish: Wish }
+
+pub fn Choice.code(self) -> Text { event_code(@week, @wish.event) }
 
 pub type Order =
   | enter(List<Choice>)

@@ -1,7 +1,7 @@
 // Answers each line that the user types.
 import unicode
 import ./bulletin
-import ./calendar { WeekNumber, code_of, weeks_in_year }
+import ./calendar { WeekNumber, weeks_in_year }
 import ./career { Career }
 import ./commands { Command, Mistake, Verb, View }
 import ./defense
@@ -195,8 +195,8 @@ fn mistake_text(mistake: Mistake) -> Text {
 
 fn refusal_text(career: Career, refusal: Refusal) -> Text {
   match refusal {
-    :no_such_event(choice) => "There's no event {code_of(choice.week - 1, choice.wish.event)}."
-    :listed_twice(choice) => "{code_of(choice.week - 1, choice.wish.event)} is listed twice."
+    :no_such_event(choice) => "There's no event {choice.code()}."
+    :listed_twice(choice) => "{choice.code()} is listed twice."
     :entries_closed(week) => "Entries for week {week} have closed."
     :still_injured(week) => words.still_injured(career, week)
     :runs_backwards(range) => "Weeks {range.first}-{range.last} run backwards. "

@@ -1,6 +1,6 @@
 import ./coaching { Coach }
 import ./body { Condition }
-import ./calendar { Week }
+import ./calendar { Week, code_of }
 import ./travel { Style }
 import ./helpers {
   for_each_week, injured_career, new_career, overworked_career, play_weeks, reply_to, screens,

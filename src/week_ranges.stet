@@ -1,5 +1,5 @@
 // Ranges of weeks, as the user types them.
-import ./calendar { Week, WeekNumber, number_of, weeks_in_year }
+import ./calendar { Week, WeekNumber, number_after, number_of, weeks_in_year }
 
 // The most weeks that one range can plan, if it goes round the end of the year.
 const max_wrapping_weeks = 13
@@ -19,7 +19,7 @@ pub fn WeekRange.runs_backwards(self, now: Week) -> Bool {
 pub fn weeks_in(ranges: [WeekRange]) -> List<WeekNumber> {
   var weeks = List<WeekNumber>()
   for range in ranges {
-    for ahead in 0..range.length() { weeks.push_unique(number_of(range.first - 1 + ahead)) }
+    for ahead in 0..range.length() { weeks.push_unique(number_after(range.first, ahead)) }
   }
 
   weeks

@@ -1,6 +1,6 @@
 // What each finish in an event would earn, and what that would do to the ranking.
 import unicode
-import ./calendar { Week, code_of, events_in, tier_of }
+import ./calendar { Week, events_in, tier_of }
 import ./career { Career }
 import ./defense
 import ./money { dollars }
@@ -44,10 +44,8 @@ pub fn standing_with(career: Career, supposed: [Result], monday: Week) -> Standi
 }
 
 pub fn worth_page(career: Career, choice: Choice) -> Text {
-  week = career.week_numbered(choice.week)
+  week = career.week_of(choice)
   event = choice.wish.event
-  if event >= events_in(week).size { return "There's no event {code_of(week, event)}.\n" }
-
   is_direct = choice.wish.direct_only or prospect_in(career, week, event) == :direct
   start = Start { week, event, is_direct }
   var rows: List<List<Text>> = [["Round", "Prize", "Earns", "Total", "Change", "Rank"]]

@@ -1,4 +1,4 @@
-import ./calendar { number_of }
+import ./calendar { code_of, number_of }
 import ./helpers { choice, flat, for_each_week, new_career, play_weeks, reply_to, started_direct }
 
 test "from qualifying, there's a row for each finish, and the main draw's have the bonus" {

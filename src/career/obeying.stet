@@ -63,8 +63,7 @@ pub fn Career.obey(edit self, order: Order, is_replay: Bool = false) fails Refus
 
 // Returns a choice's week, or fails unless its event exists and is still taking entries.
 fn Career.open_week_of(self, choice: Choice) -> Week {
-  week = @week_numbered(choice.week)
-  if choice.wish.event >= events_in(week).size { fail Refusal.no_such_event(choice) }
+  week = @week_of(choice)
   if not @is_open(week) { fail Refusal.entries_closed(choice.week) }
   week
 }
