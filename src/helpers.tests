@@ -5,6 +5,7 @@ import ./entries { Wish }
 import ./orders { Choice, Order }
 import ./ranking { Result }
 import ./session
+import ./welcome { welcome }
 
 // Every test starts from a copy of this, since simulating its first two seasons takes a while.
 pub const new_career: Career = Career.new(1)
@@ -24,7 +25,7 @@ pub fn reply_to(start: Career, lines: [Str]) -> Text {
 
 // Returns every screen that shows something about the career.
 pub fn screens(start: Career) -> Text {
-  var career = copy start, text = session.welcome(start, is_saved: true)
+  var career = copy start, text = welcome(start, is_saved: true)
   coming = number_of(career.week() + 1)
   for view in ["status", "plan", "calendar", "points", "goal", "coach", "travel", "history"] {
     text.add(session.respond(edit career, view).text)

@@ -4,6 +4,7 @@ import io
 import ./career { Career }
 import ./saving
 import ./session
+import ./welcome { welcome }
 
 // Manage a struggling tennis professional whose ranking points expire after a year.
 data Options {
@@ -17,7 +18,7 @@ fn play(options: Options) {
   var file = if options.file is some(named) { saving.open(named.path()) } else { none }
   resumed = if file is some(opened) { opened.load(options.seed) } else { none }
   var career = resumed else Career.new(options.seed else u64(Random.below(1_000_000)))
-  var reply = session.Reply { text: session.welcome(career, is_saved: file is not none) }
+  var reply = session.Reply { text: welcome(career, is_saved: file is not none) }
   var input = io.stdin()
   loop {
     // Saving comes first, so that the user never sees a week that could be lost.

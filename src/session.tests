@@ -6,6 +6,7 @@ import ./helpers {
   for_each_week, injured_career, new_career, overworked_career, play_weeks, reply_to, screens,
   section_text,
 }
+import ./welcome { welcome }
 
 // Returns the reply to the last line.
 fn after(lines: [Str]) -> Text { reply_to(new_career, lines) }
