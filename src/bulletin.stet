@@ -5,11 +5,9 @@ import ./defense
 import ./forecasts { first_ruin }
 import ./goals
 import ./money { Statement, dollars }
-import ./ranking { PlayerId }
 import ./stops { Stop }
-import ./tiers { Tier }
 import ./tour { Played, deadline_weeks }
-import ./words { event_name, ordinal, points_text, section, signed }
+import ./words { entrant_name, event_name, ordinal, points_text, section, signed }
 
 pub fn bulletin(career: Career) -> Text {
   report = career.report else panic("a bulletin follows a week of the career")
@@ -23,11 +21,6 @@ pub fn bulletin(career: Career) -> Text {
     + section("Body", body_news(career, report))
     + section("Cash", cash_news(report.statement))
     + section("Entries", entry_news(career))
-}
-
-// Returns a player's name, and the ranking with which they entered.
-pub fn entrant_name(career: Career, played: Played, id: PlayerId) -> Text {
-  words.player_name(career.tour.players[id], played.entries.rank_of(id))
 }
 
 fn own_week(career: Career, report: Report, played: Played) -> List<Text> {
@@ -71,7 +64,7 @@ fn own_week(career: Career, report: Report, played: Played) -> List<Text> {
 fn titles(career: Career, played: Played) -> List<Text> {
   var lines = List<Text>()
   for index, event in events_in(played.week) {
-    if Int(event.tier) > Int(Tier.tour_250) { continue }
+    if not event.tier.is_main_tour() { continue }
     champion = played.tournaments[index].champion else continue
     lines.push("{event.town} ({event.tier.title}): {entrant_name(career, played, champion)}")
   }

@@ -4,6 +4,7 @@ import ./helpers {
 import ./money { Line }
 import ./entries { Wish }
 import ./orders { Choice }
+import ./ranking { PlayerId }
 
 test "a statement lists each line with its sign" {
   lines: List<Line> = [Line { item: :prize, amount: 1100 }, Line { item: :hotel, amount: -400 }]

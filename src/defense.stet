@@ -8,7 +8,7 @@ import ./words { ordinal, points_text }
 const warning_weeks = 8
 
 // Returns the week in which a result's tournament is played again. It expires as that week ends.
-pub fn defended_in(result: Result) -> Week { result.expires() - 1 }
+fn defended_in(result: Result) -> Week { result.expires() - 1 }
 
 // Returns last year's result from the same week, if it won any points and hasn't expired.
 pub fn to_defend(career: Career, week: Week) -> Result? {

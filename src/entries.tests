@@ -61,7 +61,6 @@ test "nobody ranked lower takes a place that a player preferred" (
   }
 }
 
-// NOTES.md has an open question about this.
 test "a withdrawal promotes a qualifier over a better player who only asked for the main draw" {
   choosy: List<Wish> = [Wish { event: 0, direct_only: true }]
   var entries = close_for(List.filled(29, choosy) + [both])

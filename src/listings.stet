@@ -1,13 +1,12 @@
 // The screens about the rest of the tour: rankings, entry lists and results.
 import unicode
-import ./bulletin { entrant_name }
 import ./calendar { code_of, event_at, number_of }
 import ./career { Career }
 import ./orders { Choice }
 import ./ranking { PlayerId }
 import ./tiers { Stage }
 import ./tour { Played }
-import ./words { event_name }
+import ./words { entrant_name, event_name }
 
 const rows_around = 7
 
@@ -92,7 +91,7 @@ pub fn results_page(career: Career, choice: Choice?) -> Text {
 fn draw_text(career: Career, played: Played, event: Size, first: Stage) -> Text {
   var text = "{code_of(played.week, event)} {event_name(played.week, event)}\n"
   for each in played.tournaments[event].matches {
-    if Int(each.stage) > Int(first) { continue }
+    if not each.stage.reaches(first) { continue }
     winner = entrant_name(career, played, each.winner)
     loser = entrant_name(career, played, each.loser)
     text.add("{each.stage.short.pad_start(4)} {winner} d. {loser} {each.score.text()}\n")

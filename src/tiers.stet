@@ -1,5 +1,6 @@
 // The levels of tournament: how large their draws are, and what they pay.
 
+// The biggest comes first, and a week's events are sorted in this order.
 // `qualifiers` of the main draw's places go to the survivors of the qualifying draw.
 pub table Tier   | title: Str       | main_draw: Size | qualifiers: Size | qualifying_draw: Size {
   major          | "Major"          | 128             | 16               | 128
@@ -11,28 +12,33 @@ pub table Tier   | title: Str       | main_draw: Size | qualifiers: Size | quali
   futures        | "Futures 25"     | 32              | 4                | 16
 }
 
+pub fn Tier.is_main_tour(self) -> Bool { self is :major | :masters | :tour_500 | :tour_250 }
+
 // How many players get into the main draw on their ranking.
 pub fn Tier.direct_places(self) -> Size { @main_draw - @qualifiers }
 
 // How many players get in at all.
 pub fn Tier.places(self) -> Size { @direct_places() + @qualifying_draw }
 
-// How far a player got: the title, or the round in which they lost.
-pub table Stage | short: Str | words: Str {
-  title         | "W"        | "champion"
-  final         | "F"        | "runner-up"
-  semifinal     | "SF"       | "semifinal"
-  quarterfinal  | "QF"       | "quarterfinal"
-  last_16       | "R16"      | "last 16"
-  last_32       | "R32"      | "last 32"
-  last_64       | "R64"      | "last 64"
-  last_128      | "R128"     | "last 128"
-  qualifying_3  | "Q3"       | "qualifying round 3"
-  qualifying_2  | "Q2"       | "qualifying round 2"
-  qualifying_1  | "Q1"       | "qualifying round 1"
+// How far a player got: the title, or the round in which they lost. The best finish comes first.
+pub table Stage | short: Str {
+  title         | "W"
+  final         | "F"
+  semifinal     | "SF"
+  quarterfinal  | "QF"
+  last_16       | "R16"
+  last_32       | "R32"
+  last_64       | "R64"
+  last_128      | "R128"
+  qualifying_3  | "Q3"
+  qualifying_2  | "Q2"
+  qualifying_1  | "Q1"
 }
 
 pub fn Stage.is_qualifying(self) -> Bool { self is :qualifying_1 | :qualifying_2 | :qualifying_3 }
+
+// Whether this is as far into a tournament as `other`, or further.
+pub fn Stage.reaches(self, other: Stage) -> Bool { Int(self) <= Int(other) }
 
 // Each row has a column for each Stage, in order, with 0 for a round that the tier doesn't have.
 table points_by_stage(tier: Tier) -> [u16; 11] {
@@ -85,7 +91,7 @@ pub fn Tier.stages(self) -> List<Stage> {
   Stage.all.reversed().filter(stage => match stage {
     :qualifying_1 | :qualifying_2 => true
     :qualifying_3 => self == :major
-    else => Int(stage) <= Int(first_round(self))
+    else => stage.reaches(first_round(self))
   })
 }
 

@@ -7,7 +7,8 @@ import ./entries { Wish }
 import ./forecasts { Forecast }
 import ./money { dollars }
 import ./orders { Activity }
-import ./players { Player }
+import ./ranking { PlayerId }
+import ./tour { Played }
 
 const page_width = 80
 const label_width = 10
@@ -60,11 +61,13 @@ pub fn event_name(week: Week, index: Size) -> Text {
   "{event.town} ({event.tier.title}, {event.surface.name})"
 }
 
-pub fn player_name(player: Player, rank: Int) -> Text {
-  "{player.name} ({player.home.code}, {rank})"
+// Returns a player's name, and the ranking with which they entered.
+pub fn entrant_name(career: Career, played: Played, id: PlayerId) -> Text {
+  player = career.tour.players[id]
+  "{player.name} ({player.home.code}, {played.entries.rank_of(id)})"
 }
 
-pub fn wishes_text(week: Week, wishes: [Wish]) -> Text {
+fn wishes_text(week: Week, wishes: [Wish]) -> Text {
   wishes
     .map(wish => {
       "{event_name(week, wish.event)}{if wish.direct_only { " if in the main draw" } else { "" }}"
