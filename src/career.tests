@@ -4,7 +4,10 @@ import ./defense
 import ./planner
 import ./session
 import ./words
-import ./helpers { choice, for_each_week, new_career, play_weeks, printed_money, reply_to, screens }
+import ./helpers {
+  career_after, choice, enter_even_if_injured, for_each_week, league_career, new_career, play_weeks,
+  printed_money, reply_to, screens,
+}
 import ./tiers { Tier }
 
 // Week 3's fifth event is the Challenger in Canberra, and it's now the Monday of week 2.
@@ -131,10 +134,9 @@ test "training adds skill and the league pays, but neither happens while injured
 }
 
 test "the player retires when the season in which they're 33 ends" {
-  var career = new_career
+  var career = league_career()
   name = career.player().name
   career.tour.players[career.id].age = 33
-  career.obey(:schedule(List.filled_by(52, at => at + 1), :league))
   play_weeks(edit career, 52)
   expect career.ending() == :retired and career.player().name == name
   expect career.obey(:play_week) fails :career_over
@@ -320,8 +322,7 @@ test "a player who is accepted goes on to play, or else was warned, and isn't fi
 
 test "a week can be entered unless the player turns out to be still injured when it comes" {
   set_time_limit(120s)
-  var career = new_career
-  career.obey(:schedule(List.filled_by(52, at => at + 1), :league))
+  var career = league_career()
   play_weeks(edit career, each(0, 48))  // From week 49, an injury can last into next season.
   career.hurt_each_way()
 
@@ -382,8 +383,7 @@ fn Career.set_cash(edit self, cash: Int) {
 }
 
 test "the money only runs out below -$4,000" {
-  var career = new_career
-  for line in ["travel luxury", "enter 3e", "rest 4-5"] { _ = session.respond(edit career, line) }
+  var career = career_after(new_career, ["travel luxury", "enter 3e", "rest 4-5"])
   debt = each(4000, 4001)
   career.set_cash(350 + 350 + 8110 - debt)
 
@@ -413,8 +413,7 @@ test "whatever is spent, only the first week of a run can end the career, and on
     career.obey(:travel(style))
     career.obey(:schedule([number_of(closing + 1)], then))
     if not events_in(closing).is_empty() {
-      // As a replay, this also stands for an entry that was made before an injury.
-      career.obey(:enter([choice(number_of(closing), event)]), is_replay: true)
+      enter_even_if_injured(edit career, closing, [Wish { event }])
     }
 
     run = reply_to(career, ["next 4"])
@@ -458,8 +457,7 @@ test "undoing orders one by one passes back through the same careers" {
 }
 
 test "a week that's been played can't be undone, and nor can an order from before it" {
-  var career = new_career
-  career.obey(:schedule(List.filled_by(52, at => at + 1), :league))
+  var career = league_career()
   for _ in 0..52 {
     career.obey(:travel(:standard))
     career.obey(:play_week)

@@ -1,7 +1,7 @@
 import ./calendar { events_in }
 import ./helpers {
-  choice, flat, for_each_week, injured_career, new_career, overworked_career, play_weeks, reply_to,
-  section_text, started_direct,
+  career_after, choice, finished, flat, for_each_week, injured_career, league_career, new_career,
+  overworked_career, play_weeks, reply_to, section_text, started_direct,
 }
 import ./orders { Choice }
 import ./session
@@ -33,8 +33,7 @@ test "an event that has been played is next season's goal" {
 }
 
 test "a goal is refused as an entry would be, and the old one is kept" {
-  var career = injured_career()
-  _ = session.respond(edit career, "goal 22a")
+  var career = career_after(injured_career(), ["goal 22a"])
   (goal, journal) = (career.goal, copy career.journal)
   refusals: List<(Str, Str)> = [
     ("goal 9z", "There's no event 9z."),
@@ -53,9 +52,7 @@ test "a goal is refused as an entry would be, and the old one is kept" {
 }
 
 test "a finished career shows its goal, but can't change it" {
-  var career = new_career
-  _ = session.respond(edit career, "goal 36a")
-  while career.ending() is none { career.obey(:play_week) }
+  career = finished(career_after(new_career, ["goal 36a"]))
   line = each("goal 27a", "goal 27z", "goal none")
   expect reply_to(career, [line]).starts_with("This career is over.")
   expect goal_after(career, [line, "goal"]).starts_with("Aiming for a place at New York")
@@ -202,8 +199,7 @@ test "an entry with a ! has to look direct, and one in the deadline's week is to
 }
 
 test "either line is left out if it has no answer" {
-  var career = Career.new(5)
-  _ = session.respond(edit career, "enter 3c 4d")
+  career = career_after(Career.new(5), ["enter 3c 4d"])
   expect ways_after(career, ["goal 6c!"]) == "Enough alone: F at Quimper."
   expect ways_after(career, ["goal 7a!"]) == "Your plans can't make that up."
   expect ways_after(career, ["goal 8a"]) == "Enough together: W in each of your 2 events."
@@ -267,8 +263,7 @@ fn finish_after(text: Str, lead: Str) -> Stage? {
 
 test "an event that's played out makes a goal's points just if it goes as far as the goal said" {
   set_time_limit(120s)
-  var today = new_career, seen = Set<(Stage, Bool)>()
-  today.obey(:schedule(List.filled_by(52, at => at + 1), :league))
+  var today = league_career(), seen = Set<(Stage, Bool)>()
   for _ in 0..43 {
     week = today.week() + 2
     for event in 0..events_in(week).size {
@@ -305,8 +300,7 @@ test "an event that's played out makes a goal's points just if it goes as far as
 }
 
 test "each bulletin shows the goal after Expiring, until it gives just the verdict" {
-  var career = new_career
-  for line in ["league 1-8", "goal 5a"] { _ = session.respond(edit career, line) }
+  var career = career_after(new_career, ["league 1-8", "goal 5a"])
   for _ in 0..2 {
     bulletin = session.respond(edit career, "next").text
     expect bulletin.contains("about 242nd.\n{goal_page(career)}Body ")
@@ -386,10 +380,7 @@ test "a season goes just the same with worth and goal typed every week" {
   var career = overworked_career()
   for_each_week((_, plain) => {
     code = code_of(career.week() + 2 + career.week() % 2, 0)
-    for line in ["worth {code}", "goal none", "goal {code}", "goal", "next"] {
-      _ = session.respond(edit career, line)
-    }
-
+    career = career_after(career, ["worth {code}", "goal none", "goal {code}", "goal", "next"])
     expect career.tour.rankings == plain.tour.rankings
       and career.tour.last_week == plain.tour.last_week
     expect career.plans == plain.plans and career.account == plain.account

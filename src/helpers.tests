@@ -1,5 +1,5 @@
 // What the tests of a career share.
-import ./calendar { events_in, number_of }
+import ./calendar { Week, events_in, number_of }
 import ./career { Career }
 import ./entries { Wish }
 import ./orders { Choice, Order }
@@ -16,26 +16,46 @@ pub fn play_weeks(edit career: Career, weeks: Int) {
   for _ in 0..weeks { career.obey(:play_week) }
 }
 
-// Types the lines into a copy of a career, and returns the reply to the last.
-pub fn reply_to(start: Career, lines: [Str]) -> Text {
-  var career = copy start, reply = ""
-  for line in lines { reply = session.respond(edit career, line).text }
-  reply
+// A replayed entry isn't refused for an injury, so it also stands for one that was made before it.
+pub fn enter_even_if_injured(edit career: Career, week: Week, wishes: [Wish]) {
+  career.obey(:enter(wishes.map(wish => Choice { week: number_of(week), wish })), is_replay: true)
+}
+
+// Types the lines into a career, and returns the reply to each.
+fn type_lines(edit career: Career, lines: [Str]) -> List<Text> {
+  lines.map(line => session.respond(edit career, line).text)
+}
+
+// Types the lines into a copy of a career, and returns the reply to each.
+pub fn replies_to(start: Career, lines: [Str]) -> List<Text> {
+  var career = copy start
+  type_lines(edit career, lines)
+}
+
+// Returns just the reply to the last.
+pub fn reply_to(start: Career, lines: [Str]) -> Text { replies_to(start, lines)[lines.size - 1] }
+
+pub fn career_after(take career: Career, lines: [Str]) -> Career {
+  _ = type_lines(edit career, lines)
+  career
 }
 
 // Returns every screen that shows something about the career.
-pub fn screens(start: Career) -> Text {
-  var career = copy start, text = welcome(start, is_saved: true)
+pub fn screens(career: Career) -> Text {
   coming = number_of(career.week() + 1)
-  for view in ["status", "plan", "calendar", "points", "goal", "coach", "travel", "history"] {
-    text.add(session.respond(edit career, view).text)
-  }
+  own = ["status", "plan", "calendar", "points", "goal", "coach", "travel", "history"]
+  welcome(career, is_saved: true)
+    + replies_to(career, own).join("")
+    + replies_to(career, ["rankings", "results", "list {coming}e", "worth {coming}e"]).join("")
+}
 
-  for view in ["rankings", "results", "list {coming}e", "worth {coming}e"] {
-    text.add(session.respond(edit career, view).text)
-  }
+// Plans the league for every week of the first season, which is enough to live on.
+pub fn league_career() -> Career { career_after(new_career, ["league 1-52"]) }
 
-  text
+// Plays on until the career is over.
+pub fn finished(take career: Career) -> Career {
+  while career.ending() is none { career.obey(:play_week) }
+  career
 }
 
 // It's the Monday of week 5, and Aoki, who was hurt in the week just played, is out until week 10.
@@ -80,9 +100,9 @@ pub fn started_direct(career: Career, result: Result) -> Bool {
 // Undoes a screen's wrapping and padding.
 pub fn flat(text: Str) -> Text { text.words().list().join(" ") }
 
-// Reads the last two columns of a row of `plan`, which are Net and Cash.
-pub fn printed_money(row: Str) -> List<Int> {
-  row.words().list().last_items(2).map(word => {
+// Reads each amount of dollars in some text. In a row of `plan`, those are Net and Cash.
+pub fn printed_money(text: Str) -> List<Int> {
+  text.words().filter(word => word.has('$')).map(word => {
     word.replace("$", "").replace(",", "").to_int() else panic("an amount is a number")
   })
 }

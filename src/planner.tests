@@ -1,7 +1,8 @@
 import ./coaching { Coach }
 import ./entries { Wish }
 import ./helpers {
-  choice, flat, for_each_week, new_career, overworked_career, play_weeks, printed_money, reply_to,
+  choice, enter_even_if_injured, flat, for_each_week, league_career, new_career, overworked_career,
+  play_weeks, printed_money, reply_to, started_direct,
 }
 import ./orders { Activity, Choice }
 import ./tiers { first_round }
@@ -108,9 +109,7 @@ test "the plan calls a place qualifying or main draw, as the draw then does" {
   var draws = Set<Text>()
   for_each_week((before, after) => {
     result = after.result_in(before.week()) else return
-    tournament = after.tour.last_week?.tournaments[result.event] else panic("it was played")
-    had_to_qualify = result.stage.is_qualifying() or tournament.qualifiers.has(after.id)
-    draw = if had_to_qualify { "qualifying" } else { "main draw" }
+    draw = if started_direct(after, result) { "main draw" } else { "qualifying" }
     expect short_plan(before, before.week()).ends_with(", {draw}")
     expect words.plan_text(before, before.week()).contains("), {draw}")
     draws.add(draw)
@@ -133,8 +132,7 @@ test "with nothing planned, the plan still covers eight weeks" {
 }
 
 test "a season in the league ends with the cash that the plan said" {
-  var career = new_career
-  career.obey(:schedule(List.filled_by(52, at => at + 1), :league))
+  var career = league_career()
   last_row = flat(plan_page(career).lines()[52])
   play_weeks(edit career, 52)
   expect career.account.balance == 15_514
@@ -192,8 +190,7 @@ fn check_planned_entry(before: Career, wish: Wish) -> Bool {
   play_weeks(edit career, 3)
 
   result = career.result_in(week) else return false
-  tournament = career.tour.last_week?.tournaments[wish.event] else panic("it was played")
-  was_direct = not result.stage.is_qualifying() and not tournament.qualifiers.has(career.id)
+  was_direct = started_direct(career, result)
   if not wish.direct_only and was_direct != looked_direct { return false }
 
   tier = events_in(week)[wish.event].tier
@@ -206,8 +203,7 @@ fn check_planned_entry(before: Career, wish: Wish) -> Bool {
 test "any entry that goes as planned nets what the plan said, apart from what winning adds" {
   set_time_limit(120s)
   direct_only = each(false, true)
-  var career = new_career, checked = 0
-  career.obey(:schedule(List.filled_by(52, at => at + 1), :league))
+  var career = league_career(), checked = 0
   for _ in 0..47 {
     for event in 0..events_in(career.week() + 2).size {
       if check_planned_entry(career, Wish { event, direct_only }) { checked += 1 }
@@ -248,9 +244,8 @@ test "for a closed week, the calendar has the place that's held, or that enterin
     week = deadline.week() + 2
     var won = List<Text>()
     for event in 0..events_in(week).size {
-      // As a replay, this also stands for an entry that was made before an injury.
       var career = copy deadline
-      career.obey(:enter([choice(number_of(week), event)]), is_replay: true)
+      enter_even_if_injured(edit career, week, [Wish { event }])
       career.obey(:play_week)
       won.push(place_held(career, week))
 
@@ -305,9 +300,8 @@ test "whatever is entered, the plan has the first choice that the calendar allow
     week = today.week() + ahead
     if events_in(week).is_empty() { return }
 
-    // As a replay, this also stands for an entry that was made before an injury.
     var career = copy today
-    career.obey(:enter(wishes.map(wish => Choice { week: number_of(week), wish })), is_replay: true)
+    enter_even_if_injured(edit career, week, wishes)
     you = printed_prospects(career, week)
     allowed = wishes.first_where(wish => {
       you[wish.event] == "direct" or (you[wish.event] == "qualify" and not wish.direct_only)

@@ -44,18 +44,3 @@ fn rewards_table() -> Text {
 
   unicode.format_table(rows, [unicode.Align.left] + List.filled(9, unicode.Align.right))
 }
-
-test "the rules give each tier's points and prizes" {
-  expect rules_page()
-    .words()
-    .list()
-    .join(" ")
-    .contains("Challenger 75 75 44 22 12 6 +4 $200 $700 $9,000")
-}
-
-test "the rules of entry end by saying that there are no alternates" {
-  entry = rules_page().cut_text("\nBody").0.words().list().join(" ")
-  expect entry.ends_with(
-    "A withdrawal moves the rest of that list up, but nobody who was turned down gets back in."
-  )
-}

@@ -3,8 +3,8 @@ import ./body { Condition }
 import ./calendar { Week, code_of }
 import ./travel { Style }
 import ./helpers {
-  for_each_week, injured_career, new_career, overworked_career, play_weeks, reply_to, screens,
-  section_text,
+  career_after, finished, flat, for_each_week, injured_career, league_career, new_career,
+  overworked_career, play_weeks, printed_money, replies_to, reply_to, screens, section_text,
 }
 import ./welcome { welcome }
 
@@ -12,7 +12,7 @@ import ./welcome { welcome }
 fn after(lines: [Str]) -> Text { reply_to(new_career, lines) }
 
 test "an order is confirmed, or refused with its reason" {
-  expect after(["enter 5a! 5d"]).words().list().join(" ")
+  expect flat(after(["enter 5a! 5d"]))
     == "Week 5 entering Melbourne (Major, hard) if in the main draw, or else Burnie (Challenger 75, hard)"
   expect after(["enter 5z"]) == "There's no event 5z.\n"
   expect after(["enter 5a 5d 5d"]) == "5d is listed twice.\n"
@@ -44,8 +44,7 @@ test "a backward range is refused ahead of an entry list, but after a mistake of
 
 test "every range plans just its own weeks, or else runs backwards and changes nothing" {
   set_time_limit(120s)
-  var career = new_career
-  _ = respond(edit career, "league 1-52")
+  var career = league_career()
   played = each(0, 1, 2, 12, 13, 51)
   play_weeks(edit career, played)
   verbs: List<(Str, Str, Activity)> = [
@@ -122,19 +121,14 @@ test "the status and the price lists follow the user's choices" {
 }
 
 test "an idle player goes broke, after a warning, and then takes no more orders" {
-  var career = new_career
-  _ = respond(edit career, "rest 1-52")
+  var career = career_after(new_career, ["rest 1-52"])
   expect respond(edit career, "next 52").text.contains("OVERDRAWN")
     and career.account.balance == -150
   for _ in 0..11 {
     expect not respond(edit career, "next").text.contains("The end")
   }
 
-  expect respond(edit career, "next").text
-    .words()
-    .list()
-    .join(" ")
-    .contains("the bank has stopped the card")
+  expect flat(respond(edit career, "next").text).contains("the bank has stopped the card")
   expect respond(edit career, each("next", "league 30", "rest 9-7")).text
     .starts_with("This career is over.")
   expect career.account.balance == -4350
@@ -164,14 +158,6 @@ fn typed(step: Step, now: Int) -> Text {
   }
 }
 
-// Reads the amounts in a bulletin's statement, as a user would: the balance, and then each line.
-fn printed_amounts(bulletin: Str) -> List<Int> {
-  statement = (bulletin.cut_text("\nCash").1 else "").cut('.').0
-  statement.words().filter(word => word.has('$')).map(word => {
-    word.replace("$", "").replace(",", "").to_int() else panic("an amount is a number")
-  })
-}
-
 test "whatever is typed, the bulletins account for every dollar and only entries are played" (
   steps: Steps,
 ) {
@@ -187,7 +173,8 @@ test "whatever is typed, the bulletins account for every dollar and only entries
     }
 
     if step == :next {
-      amounts = printed_amounts(reply)
+      // The statement is the first sentence, which has the balance and then each line.
+      amounts = printed_money(section_text(reply, "Cash").cut('.').0)
       cash += amounts[1..].sum()
       expect amounts[0] == cash and career.account.balance == cash
       if career.result_in(week) is some(result) { expect asked.has(code_of(week, result.event)) }
@@ -231,8 +218,7 @@ test "a run of weeks stops at each new ache or injury, and plays on through an o
 }
 
 test "a run of weeks plays as many as were asked for, and stops at an overdraft" {
-  var career = new_career
-  _ = respond(edit career, "rest 1-52")
+  var career = career_after(new_career, ["rest 1-52"])
   reply = respond(edit career, "next 3").text
   expect reply.count("== Season 1") == 3 and not reply.contains("Stopped")
   expect section_text(respond(edit career, "next 99").text, "Stopped")
@@ -272,8 +258,7 @@ test "a run that has played all of its weeks gives no reason to stop" {
 }
 
 test "a finished career plays no more weeks, and opens at its verdict" {
-  var career = new_career
-  while career.ending() is none { career.obey(:play_week) }
+  var career = finished(new_career)
   expect respond(edit career, "next 5").text
     == "This career is over. You can still look around, or quit.\n"
   expect welcome(career, is_saved: true).starts_with("\n== The end =")
@@ -337,8 +322,7 @@ test "Ahead ends with the week that could end the career, once that's among its 
   expect section_text(after(extravagance + ["next 3"]), "Ahead")
     .ends_with("Week 5: rest at home Week 3 could end the career, at -$5,810.")
 
-  var career = new_career
-  for line in ["coach club", "train 1-12 hard"] { _ = respond(edit career, line) }
+  var career = career_after(new_career, ["coach club", "train 1-12 hard"])
   for played in 1..=10 {
     for page in [respond(edit career, "next").text, welcome(career, is_saved: true)] {
       expect page.contains("\n          Week 11 could end the career, at -$4,600.\n\nIt's Monday")
@@ -360,10 +344,8 @@ test "running out of money comes just after an overdraft, as a reason to stop" {
 }
 
 // Types the lines into a new career, and returns the replies to all but the first `unseen`.
-fn transcript(lines: [Str], unseen: Size = 0) -> Text {
-  var career = new_career
-  replies = lines.map(line => respond(edit career, line).text)
-  replies[unseen..].join("")
+fn transcript(lines: [Str], unseen: Size) -> Text {
+  replies_to(new_career, lines)[unseen..].join("")
 }
 
 test "undo brings back the entries that a slip wiped out" {
@@ -441,8 +423,7 @@ test "undo can't change an entry once its list has been seen, or get back on a l
 }
 
 test "a finished career refuses undo" {
-  var career = new_career
-  while career.ending() is none { career.obey(:play_week) }
+  var career = finished(new_career)
   expect respond(edit career, "undo").text
     == "This career is over. You can still look around, or quit.\n"
   expect respond(edit career, "undo 2").text.starts_with("Usage: undo")
@@ -460,8 +441,7 @@ test "whatever is typed and undone, the game goes on as if only the rest had bee
   moves: Moves,
 ) {
   set_time_limit(120s)
-  var start = new_career
-  for line in ["enter 3e 4d 5a", "next"] { _ = respond(edit start, line) }
+  start = career_after(new_career, ["enter 3e 4d 5a", "next"])
 
   // `kept` has the accepted lines that haven't been undone, and the first `settled` can't be.
   var career = copy start, kept = List<Text>(), settled = 0
@@ -487,8 +467,7 @@ test "whatever is typed and undone, the game goes on as if only the rest had bee
     }
   }
 
-  var plain = start
-  for line in kept { _ = respond(edit plain, line) }
+  var plain = career_after(start, kept.map(line => line[..]))
   expect career.journal == plain.journal and screens(career) == screens(plain)
   for _ in 0..3 {
     expect respond(edit career, "next").text == respond(edit plain, "next").text

@@ -1,5 +1,7 @@
 import ./calendar { code_of, number_of }
-import ./helpers { choice, flat, for_each_week, new_career, play_weeks, reply_to, started_direct }
+import ./helpers {
+  choice, flat, for_each_week, league_career, new_career, play_weeks, reply_to, started_direct,
+}
 
 test "from qualifying, there's a row for each finish, and the main draw's have the bonus" {
   expect reply_to(new_career, ["worth 5a"]) == """
@@ -80,8 +82,7 @@ test "it takes one event, which has to exist" {
 
 test "any event that's played from the draw supposed leaves just what its row said" {
   set_time_limit(120s)
-  var today = new_career, seen = Set<(Bool, Stage)>()
-  today.obey(:schedule(List.filled_by(52, at => at + 1), :league))
+  var today = league_career(), seen = Set<(Bool, Stage)>()
   for _ in 0..47 {
     week = today.week() + 2
     for event in 0..events_in(week).size {
