@@ -5,18 +5,18 @@ import ./planner
 import ./session
 import ./words
 import ./helpers {
-  career_after, choice, enter_even_if_injured, for_each_week, league_career, new_career, play_weeks,
-  printed_money, reply_to, screens,
+  accepted_in_canberra, career_after, choice, enter_even_if_injured, for_each_week, league_career,
+  new_career, play_weeks, printed_money, reply_to,
 }
 import ./tiers { Tier }
 
-// Week 3's fifth event is the Challenger in Canberra, and it's now the Monday of week 2.
-fn accepted_in_canberra() -> Career {
-  var career = new_career
-  career.obey(:enter([choice(3, 4)]))
-  play_weeks(edit career, 1)
-  expect events_in(first_week + 2)[4].town == "Canberra" and career.accepted_in(first_week + 2) == 4
-  career
+// Other tests use these two as well. They're here because only this module may write the fields.
+pub fn set_cash(edit career: Career, cash: Int) {
+  career.account.post(Line { item: :prize, amount: cash - career.account.balance })
+}
+
+pub fn set_condition(edit career: Career, condition: Condition) {
+  career.tour.players[career.id].body.condition = condition
 }
 
 fn Career.last_lines(self) -> List<Line> { @report?.statement.lines else [] }
@@ -90,14 +90,14 @@ test "withdrawing is free before the deadline, and fined after it" {
 
 test "an ache excuses a late withdrawal" {
   var career = accepted_in_canberra()
-  career.tour.players[career.id].body.condition = :aching(:knee, 2)
+  set_condition(edit career, :aching(:knee, 2))
   career.obey(:withdraw(3))
   expect career.account.lines == []
 }
 
 test "an injury takes the player off the list, at no cost" {
   var career = accepted_in_canberra()
-  career.tour.players[career.id].body.condition = :injured(:knee, 2)
+  set_condition(edit career, :injured(:knee, 2))
   play_weeks(edit career, 1)
   expect career.report?.forced_out_of == 4
   play_weeks(edit career, 1)
@@ -127,7 +127,7 @@ test "training adds skill and the league pays, but neither happens while injured
   expect trained > skill
   expect career.last_lines()[0] == Line { item: :league, amount: 300 + 3 * career.points() }
 
-  career.tour.players[career.id].body.condition = :injured(:knee, 2)
+  set_condition(edit career, :injured(:knee, 2))
   play_weeks(edit career, 2)
   expect career.player().skill(:clay) <= trained
   expect career.last_lines() == [Line { item: :living, amount: -350 }]
@@ -276,7 +276,7 @@ test fatigue_and_practice {
 test "an injury rules out just the weeks that it lasts" {
   var career = new_career
   career.obey(:schedule([1, 2, 3], :league))
-  career.tour.players[career.id].body.condition = :injured(:knee, 2)
+  set_condition(edit career, :injured(:knee, 2))
   expect [0, 1, 2].map(ahead => words.plan_text(career, first_week + ahead))
     == ["rest at home (injured)", "rest at home (injured)", "play club league for a fee"]
 }
@@ -284,7 +284,7 @@ test "an injury rules out just the weeks that it lasts" {
 // The test runs once for each length of ache and of injury.
 fn Career.hurt_each_way(edit self) {
   length = each(1..=8)
-  @tour.players[@id].body.condition = each(:aching(:knee, length), :injured(:knee, length))
+  set_condition(edit self, each(:aching(:knee, length), :injured(:knee, length)))
 }
 
 test "any week off helps an ache or an injury, or else leaves it alone and says so" {
@@ -378,14 +378,10 @@ test "an empty account isn't overdrawn, so a run of weeks goes on" {
   expect career.account.balance == -350
 }
 
-fn Career.set_cash(edit self, cash: Int) {
-  @account.post(Line { item: :prize, amount: cash - @account.balance })
-}
-
 test "the money only runs out below -$4,000" {
   var career = career_after(new_career, ["travel luxury", "enter 3e", "rest 4-5"])
   debt = each(4000, 4001)
-  career.set_cash(350 + 350 + 8110 - debt)
+  set_cash(edit career, 350 + 350 + 8110 - debt)
 
   // Week 4 has the flight home.
   first = if debt == 4001 { 3 } else { 4 }
@@ -408,7 +404,7 @@ test "whatever is spent, only the first week of a run can end the career, and on
   for_each_week((today, _) => {
     var career = copy today
     closing = career.week() + 2
-    career.set_cash(coach.signing_fee() + 100 * savings)
+    set_cash(edit career, coach.signing_fee() + 100 * savings)
     career.obey(:hire(coach))
     career.obey(:travel(style))
     career.obey(:schedule([number_of(closing + 1)], then))
@@ -426,62 +422,4 @@ test "whatever is spent, only the first week of a run can end the career, and on
       expect plan.contains("\nWeek {number_of(today.week())} could end the career")
     }
   })
-}
-
-test "undoing orders one by one passes back through the same careers" {
-  var career = accepted_in_canberra(), earlier = List<Career>()
-  career.account.post(Line { item: :prize, amount: 2000 })
-  given: List<Order> = [
-    :enter([choice(4, 3), choice(5, 0)]),
-    :hire(:club),
-    :set_goal(choice(22, 0)),
-    :withdraw(4),
-    :hire(:touring),
-    :schedule([5, 6], :league),
-    :travel(:luxury),
-    :travel(:luxury),
-    :drop_goal,
-    :hire(:nobody),
-  ]
-
-  for order in given {
-    earlier.push(career)
-    career.obey(order)
-  }
-
-  for at, order in reverse given {
-    expect career.undo() == order
-    expect screens(career) == screens(earlier[at])
-    expect career.journal == earlier[at].journal and career.account == earlier[at].account
-  }
-}
-
-test "a week that's been played can't be undone, and nor can an order from before it" {
-  var career = league_career()
-  for _ in 0..52 {
-    career.obey(:travel(:standard))
-    career.obey(:play_week)
-    expect career.undo() fails :nothing_to_undo
-  }
-}
-
-test "a withdrawal from an entry list can't be undone, even if it was free" {
-  var career = accepted_in_canberra()
-  play_weeks(edit career, each(0, 1))
-  career.tour.players[career.id].body.condition = each(:fit, :aching(:knee, 2))
-  career.obey(:travel(:standard))
-  career.obey(:withdraw(3))
-  withdrawn = screens(career)
-  career.obey(:schedule([3], :league))
-  expect career.undo() == :schedule([3], :league)
-  expect career.undo() fails :nothing_to_undo
-  expect screens(career) == withdrawn and career.accepted_in(first_week + 2) is none
-}
-
-test "undo brings back an entry from before an injury, though it can't be typed again" {
-  var career = new_career
-  career.obey(:enter([choice(3, 4)]))
-  career.tour.players[career.id].body.condition = :injured(:knee, 4)
-  expect reply_to(career, ["league 3", "undo"]) == "Undone.\nWeek 3    rest at home (injured)\n"
-  expect reply_to(career, ["league 3", "undo", "next"]) == reply_to(career, ["next"])
 }

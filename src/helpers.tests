@@ -1,6 +1,6 @@
 // What the tests of a career share.
 import ./calendar { Week, events_in, number_of }
-import ./career { Career }
+import ./career { Career, first_week }
 import ./entries { Wish }
 import ./orders { Choice, Order }
 import ./ranking { Result }
@@ -35,6 +35,9 @@ pub fn replies_to(start: Career, lines: [Str]) -> List<Text> {
 // Returns just the reply to the last.
 pub fn reply_to(start: Career, lines: [Str]) -> Text { replies_to(start, lines)[lines.size - 1] }
 
+// Does the same for a new career.
+pub fn after(lines: [Str]) -> Text { reply_to(new_career, lines) }
+
 pub fn career_after(take career: Career, lines: [Str]) -> Career {
   _ = type_lines(edit career, lines)
   career
@@ -51,6 +54,15 @@ pub fn screens(career: Career) -> Text {
 
 // Plans the league for every week of the first season, which is enough to live on.
 pub fn league_career() -> Career { career_after(new_career, ["league 1-52"]) }
+
+// Week 3's fifth event is the Challenger in Canberra, and it's now the Monday of week 2.
+pub fn accepted_in_canberra() -> Career {
+  var career = new_career
+  career.obey(:enter([choice(3, 4)]))
+  play_weeks(edit career, 1)
+  expect events_in(first_week + 2)[4].town == "Canberra" and career.accepted_in(first_week + 2) == 4
+  career
+}
 
 // Plays on until the career is over.
 pub fn finished(take career: Career) -> Career {

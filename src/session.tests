@@ -1,15 +1,11 @@
-import ./coaching { Coach }
 import ./body { Condition }
 import ./calendar { Week, code_of }
-import ./travel { Style }
+import ./steps { Ahead, Letter, Step, typed }
 import ./helpers {
-  career_after, finished, flat, for_each_week, injured_career, league_career, new_career,
-  overworked_career, play_weeks, printed_money, replies_to, reply_to, screens, section_text,
+  after, career_after, finished, flat, for_each_week, injured_career, league_career, new_career,
+  overworked_career, play_weeks, printed_money, reply_to, section_text,
 }
 import ./welcome { welcome }
-
-// Returns the reply to the last line.
-fn after(lines: [Str]) -> Text { reply_to(new_career, lines) }
 
 test "an order is confirmed, or refused with its reason" {
   expect flat(after(["enter 5a! 5d"]))
@@ -134,29 +130,7 @@ test "an idle player goes broke, after a warning, and then takes no more orders"
   expect career.account.balance == -4350
 }
 
-type Ahead = Int where 0 <= it <= 4
-type Letter = u8 where 'a' <= it <= 'h'
-
-type Step =
-  | enter(Ahead, Letter, Letter)
-  | withdraw(Ahead)
-  | train_away(Ahead)
-  | league(Ahead)
-  | hire(Coach)
-  | next
-
 type Steps = List<Step> where it.size <= 30
-
-fn typed(step: Step, now: Int) -> Text {
-  match step {
-    :enter(ahead, first, second) => "enter {now + ahead}{Char(first)}! {now + ahead}{Char(second)}"
-    :withdraw(ahead) => "withdraw {now + ahead}"
-    :train_away(ahead) => "train {now + ahead} grass away"
-    :league(ahead) => "league {now + ahead}"
-    :hire(coach) => "coach {coach.name}"
-    :next => "next"
-  }
-}
 
 test "whatever is typed, the bulletins account for every dollar and only entries are played" (
   steps: Steps,
@@ -341,135 +315,4 @@ test "running out of money comes just after an overdraft, as a reason to stop" {
     == (2, "The money is running out.")
   expect run_of(new_career, ["travel luxury", "enter 3e 4d", "next 3"])
     == (2, "The money is running out.")
-}
-
-// Types the lines into a new career, and returns the replies to all but the first `unseen`.
-fn transcript(lines: [Str], unseen: Size) -> Text {
-  replies_to(new_career, lines)[unseen..].join("")
-}
-
-test "undo brings back the entries that a slip wiped out" {
-  expect after(["enter 3e 4d 5a 5d", "league 3-9", "undo"]) == """
-    Undone.
-    Week 3    entering Canberra (Challenger 75, hard)
-    Week 4    entering Bendigo (Challenger 75, hard)
-    Week 5    entering Melbourne (Major, hard), or else Burnie (Challenger 75, hard)
-    Week 6    rest at home (no plans)
-    Week 7    rest at home (no plans)
-    Week 8    rest at home (no plans)
-    Week 9    rest at home (no plans)
-
-    """
-  expect after(["enter 3e 4d 5a 5d", "league 3-9", "undo", "league 8-9", "plan"])
-    == after(["enter 3e 4d 5a 5d", "league 8-9", "plan"])
-}
-
-test "undo passes over screens and refusals, and returns a fee that no bulletin then lists" {
-  expect after(["undo"]) == "There's nothing to undo.\n"
-  lines: List<Str> = ["coach club", "plan", "enter 5z", "coach elite", "undo 2", "undo", "undo"]
-  expect transcript(lines, unseen: 2) == """
-    There's no event 5z.
-    It takes $14,000 in hand to sign an elite coach.
-    Usage: undo (take back your last command)
-    Undone.
-    Finch now has no coach.
-    That returns $1,000, which leaves $3,000.
-    There's nothing to undo.
-
-    """
-  expect section_text(after(lines + ["next"]), "Cash") == "$2,650, after rent and kit -$350."
-}
-
-test "undo counts a command that left things as they were" {
-  lines: List<Str> = ["goal 22a!", "travel standard", "travel standard", "goal none"]
-  expect transcript(lines + ["undo", "undo", "undo", "undo", "undo"], unseen: 4) == """
-    Undone.
-    Goal      Aiming for the main draw at Paris (22a). Entries close in week 20.
-              Last year's cut was 121st, which takes 368 today. You'll have 143
-              left, or 225 too few.
-              Your plans can't make that up.
-              You haven't entered it yet.
-    Undone.
-    From now on you travel standard.
-    Undone.
-    From now on you travel budget.
-    Undone.
-    You have no goal.
-    There's nothing to undo.
-
-    """
-  expect after(["coach club", "coach club", "undo"]) == "Undone.\nFinch now has a club coach.\n"
-}
-
-test "undo takes back this week's commands, and rehires a coach for nothing" {
-  start: List<Str> = ["coach club", "enter 3e 5a", "next"]
-  lines = start + ["coach nobody", "withdraw 5", "train 1 clay", "undo", "undo", "undo"]
-  expect transcript(lines, unseen: 6) == """
-    Undone.
-    Week 1    Next season: rest at home (no plans)
-    Undone.
-    Week 5    entering Melbourne (Major, hard)
-    Undone.
-    Finch now has a club coach.
-
-    """
-  expect after(lines + ["next"]) == after(start + ["next"])
-}
-
-test "undo can't change an entry once its list has been seen, or get back on a list" {
-  lines: List<Str> = each(["enter 3e", "next"], ["enter 3e", "next", "withdraw 3"])
-  expect after(lines + ["undo"]) == "There's nothing to undo.\n"
-  expect after(lines + ["undo", "list 3e"]) == after(lines + ["list 3e"])
-}
-
-test "a finished career refuses undo" {
-  var career = finished(new_career)
-  expect respond(edit career, "undo").text
-    == "This career is over. You can still look around, or quit.\n"
-  expect respond(edit career, "undo 2").text.starts_with("Usage: undo")
-}
-
-test "help lists undo after next" {
-  expect after(["help"])
-    .contains("you're needed\nundo                        take back your last command\nstatus ")
-}
-
-type Move = step(Step) | goal(Ahead, Letter) | drop_goal | travel(Style) | undo
-type Moves = List<Move> where it.size <= 30
-
-test "whatever is typed and undone, the game goes on as if only the rest had been typed" (
-  moves: Moves,
-) {
-  set_time_limit(120s)
-  start = career_after(new_career, ["enter 3e 4d 5a", "next"])
-
-  // `kept` has the accepted lines that haven't been undone, and the first `settled` can't be.
-  var career = copy start, kept = List<Text>(), settled = 0
-  for move in moves + [Move.undo] {
-    if career.ending() is not none { break }
-    now = calendar.number_of(career.week())
-    line = match move {
-      :step(step) => typed(step, now)
-      :goal(ahead, letter) => "goal {now + ahead}{Char(letter)}"
-      :drop_goal => "goal none"
-      :travel(style) => "travel {style.name}"
-      :undo => "undo"
-    }
-
-    orders_before = career.journal.size
-    reply = respond(edit career, line).text
-    if move == :undo {
-      expect reply.starts_with("Undone.\n") == (kept.size > settled)
-      if kept.size > settled { _ = kept.pop() }
-    } else if career.journal.size > orders_before {
-      kept.push(line)
-      if move is :step(:next | :withdraw(0 | 1)) { settled = kept.size }
-    }
-  }
-
-  var plain = career_after(start, kept.map(line => line[..]))
-  expect career.journal == plain.journal and screens(career) == screens(plain)
-  for _ in 0..3 {
-    expect respond(edit career, "next").text == respond(edit plain, "next").text
-  }
 }
