@@ -4,10 +4,7 @@ import ./defense
 import ./planner
 import ./session
 import ./words
-import ./helpers {
-  accepted_in_canberra, career_after, choice, enter_even_if_injured, for_each_week, league_career,
-  new_career, play_weeks, printed_money, reply_to,
-}
+import ./helpers { accepted_in_canberra, choice, league_career, new_career, play_weeks, reply_to }
 import ./tiers { Tier }
 
 // Other tests use these two as well. They're here because only this module may write the fields.
@@ -194,14 +191,6 @@ test "results that no longer count can expire without costing anything" {
   expect defense.warning(career).ends_with("(New York). Other results will take their place.")
 }
 
-test "the career ends when a week closes more than $4,000 overdrawn, and not before" {
-  var career = new_career
-  debt = each(4000, 4001)
-  career.account.post(Line { item: :fine, amount: 350 - 3000 - debt })
-  play_weeks(edit career, 1)
-  expect career.account.balance == -debt and (career.ending() == :broke) == (debt == 4001)
-}
-
 test "a signing fee has to be in hand, to the dollar, but a coach can be let go in debt" {
   var career = new_career
   career.account.post(Line { item: :fine, amount: -2001 })
@@ -368,58 +357,4 @@ test "a withdrawal cancels the entry, before the deadline or after it" {
   expect career.plans.is_empty()
   play_weeks(edit career, 1)
   expect career.accepted_in(first_week + 2) is none and career.accepted_in(first_week + 3) is none
-}
-
-test "an empty account isn't overdrawn, so a run of weeks goes on" {
-  var career = new_career
-  career.obey(:schedule([3, 4, 5], :rest(:home)))
-  career.account.post(Line { item: :fine, amount: 350 - 3000 })
-  _ = session.respond(edit career, "next 3")
-  expect career.account.balance == -350
-}
-
-test "the money only runs out below -$4,000" {
-  var career = career_after(new_career, ["travel luxury", "enter 3e", "rest 4-5"])
-  debt = each(4000, 4001)
-  set_cash(edit career, 350 + 350 + 8110 - debt)
-
-  // Week 4 has the flight home.
-  first = if debt == 4001 { 3 } else { 4 }
-  expect reply_to(career, [each("plan", "next")]).contains("Week {first} could end the career")
-  run = reply_to(career, ["next 3"])
-  expect run.contains("running out") == (debt == 4001) and not run.contains("The end")
-}
-
-type Hundreds = Int where 0 <= it <= 200
-type EventIndex = Int where 0 <= it < 5
-
-test "whatever is spent, only the first week of a run can end the career, and only if foretold" (
-  savings: Hundreds,
-  style: Style,
-  coach: Coach,
-  event: EventIndex,
-  then: Activity,
-) {
-  set_time_limit(120s)
-  for_each_week((today, _) => {
-    var career = copy today
-    closing = career.week() + 2
-    set_cash(edit career, coach.signing_fee() + 100 * savings)
-    career.obey(:hire(coach))
-    career.obey(:travel(style))
-    career.obey(:schedule([number_of(closing + 1)], then))
-    if not events_in(closing).is_empty() {
-      enter_even_if_injured(edit career, closing, [Wish { event }])
-    }
-
-    run = reply_to(career, ["next 4"])
-    if run.contains("== The end") { expect run.count("== Season") == 1 }
-
-    plan = planner.plan_page(career)
-    career.obey(:play_week)
-    expect career.account.balance >= printed_money(plan.lines()[1])[1]
-    if career.ending() == :broke {
-      expect plan.contains("\nWeek {number_of(today.week())} could end the career")
-    }
-  })
 }

@@ -38,6 +38,12 @@ pub fn reply_to(start: Career, lines: [Str]) -> Text { replies_to(start, lines)[
 // Does the same for a new career.
 pub fn after(lines: [Str]) -> Text { reply_to(new_career, lines) }
 
+// Returns how many weeks the last line played, and why it stopped.
+pub fn run_of(career: Career, lines: [Str]) -> (Int, Text) {
+  reply = reply_to(career, lines)
+  (reply.count("== Season"), section_text(reply, "Stopped"))
+}
+
 pub fn career_after(take career: Career, lines: [Str]) -> Career {
   _ = type_lines(edit career, lines)
   career

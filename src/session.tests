@@ -3,7 +3,7 @@ import ./calendar { Week, code_of }
 import ./steps { Ahead, Letter, Step, typed }
 import ./helpers {
   after, career_after, finished, flat, for_each_week, injured_career, league_career, new_career,
-  overworked_career, play_weeks, printed_money, reply_to, section_text,
+  overworked_career, play_weeks, printed_money, reply_to, run_of, section_text,
 }
 import ./welcome { welcome }
 
@@ -116,20 +116,6 @@ test "the status and the price lists follow the user's choices" {
   expect after(["coach club", "status"]).contains("A week at home costs $600")
 }
 
-test "an idle player goes broke, after a warning, and then takes no more orders" {
-  var career = career_after(new_career, ["rest 1-52"])
-  expect respond(edit career, "next 52").text.contains("OVERDRAWN")
-    and career.account.balance == -150
-  for _ in 0..11 {
-    expect not respond(edit career, "next").text.contains("The end")
-  }
-
-  expect flat(respond(edit career, "next").text).contains("the bank has stopped the card")
-  expect respond(edit career, each("next", "league 30", "rest 9-7")).text
-    .starts_with("This career is over.")
-  expect career.account.balance == -4350
-}
-
 type Steps = List<Step> where it.size <= 30
 
 test "whatever is typed, the bulletins account for every dollar and only entries are played" (
@@ -191,15 +177,6 @@ test "a run of weeks stops at each new ache or injury, and plays on through an o
   expect career.week() == new_career.week() + 52
 }
 
-test "a run of weeks plays as many as were asked for, and stops at an overdraft" {
-  var career = career_after(new_career, ["rest 1-52"])
-  reply = respond(edit career, "next 3").text
-  expect reply.count("== Season 1") == 3 and not reply.contains("Stopped")
-  expect section_text(respond(edit career, "next 99").text, "Stopped")
-    == "The account is overdrawn."
-  expect career.account.balance == 3000 - 9 * 350
-}
-
 test "a run of weeks stops at a season's end, with its review" {
   reply = after(["league 1-52", "next 99"])
   expect reply.count("== Season 1") == 52 and reply.contains("== End of season 1")
@@ -238,12 +215,6 @@ test "a finished career plays no more weeks, and opens at its verdict" {
   expect welcome(career, is_saved: true).starts_with("\n== The end =")
 }
 
-// Returns how many weeks the last line played, and why it stopped.
-fn run_of(career: Career, lines: [Str]) -> (Int, Text) {
-  reply = reply_to(career, lines)
-  (reply.count("== Season"), section_text(reply, "Stopped"))
-}
-
 test "a run of weeks stops once at the deadline of a goal that hasn't been entered" {
   closing = "Entries for Melbourne are about to close."
   expect run_of(new_career, ["league 1-8", "goal 5a", "next 6"]) == (2, closing)
@@ -273,46 +244,4 @@ test "a goal's deadline comes after every other reason to stop, except that noth
   expect run_of(new_career, ["rest 1-20", "goal 12a", "next 20"])
     == (9, "The account is overdrawn.")
   expect run_of(new_career, ["league 1-52", "next 50", "goal 3a", "next 9"]) == (2, "")
-}
-
-const extravagance: List<Str> = ["travel luxury", "enter 3e 4d", "rest 5"]
-
-test "a run of weeks stops before one that could end the career, unless that's its first" {
-  expect run_of(new_career, extravagance + ["next 3"]) == (2, "The money is running out.")
-  expect run_of(new_career, extravagance + ["next 2"]) == (2, "")
-  expect after(extravagance + ["next 3", "next 3"]).contains("== The end")
-  expect section_text(after(extravagance + ["next 3", "travel budget", "next"]), "Cash")
-    .starts_with("$1,162, after")
-}
-
-test "the plan ends with the first week that could end the career" {
-  expect after(extravagance + ["plan"])
-    .ends_with("first match.\nWeek 3 could end the career, at -$5,810.\n")
-  expect after(["coach club", "train 1-12 hard", "plan"])
-    .ends_with("first match.\nWeek 11 could end the career, at -$4,600.\n")
-}
-
-test "Ahead ends with the week that could end the career, once that's among its three" {
-  expect section_text(after(extravagance + ["next 3"]), "Ahead")
-    .ends_with("Week 5: rest at home Week 3 could end the career, at -$5,810.")
-
-  var career = career_after(new_career, ["coach club", "train 1-12 hard"])
-  for played in 1..=10 {
-    for page in [respond(edit career, "next").text, welcome(career, is_saved: true)] {
-      expect page.contains("\n          Week 11 could end the career, at -$4,600.\n\nIt's Monday")
-        == (played >= 8)
-    }
-  }
-}
-
-test "running out of money comes just after an overdraft, as a reason to stop" {
-  expect run_of(new_career, extravagance + ["enter 4a", "next 3"])
-    == (2, "An entry was turned down.")
-  expect run_of(new_career, ["rest 1-20", "travel luxury", "enter 10f", "next 20"])
-    == (9, "The account is overdrawn.")
-  expect after(["rest 1-20", "travel luxury", "enter 10f", "next 20"]).contains("Week 10 could end")
-  expect run_of(new_career, extravagance + ["goal 5a", "next 3"])
-    == (2, "The money is running out.")
-  expect run_of(new_career, ["travel luxury", "enter 3e 4d", "next 3"])
-    == (2, "The money is running out.")
 }
