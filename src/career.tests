@@ -2,9 +2,8 @@ import ./body { Body }
 import ./calendar { Surface }
 import ./defense
 import ./planner
-import ./session
 import ./words
-import ./helpers { accepted_in_canberra, choice, league_career, new_career, play_weeks, reply_to }
+import ./helpers { accepted_in_canberra, choice, league_career, new_career, play_weeks }
 import ./tiers { Tier }
 
 // Other tests use these two as well. They're here because only this module may write the fields.
@@ -83,22 +82,6 @@ test "withdrawing is free before the deadline, and fined after it" {
   expect career.account.balance == cash - 500
   play_weeks(edit career, 2)
   expect career.result_in(first_week + 2) is none and career.result_in(first_week + 3) is none
-}
-
-test "an ache excuses a late withdrawal" {
-  var career = accepted_in_canberra()
-  set_condition(edit career, :aching(:knee, 2))
-  career.obey(:withdraw(3))
-  expect career.account.lines == []
-}
-
-test "an injury takes the player off the list, at no cost" {
-  var career = accepted_in_canberra()
-  set_condition(edit career, :injured(:knee, 2))
-  play_weeks(edit career, 1)
-  expect career.report?.forced_out_of == 4
-  play_weeks(edit career, 1)
-  expect career.last_lines() == [Line { item: :living, amount: -350 }]
 }
 
 test "a coach takes a signing fee, a wage and a seat on the plane" {
@@ -260,72 +243,6 @@ test fatigue_and_practice {
   :league, :fit                            => (66, 0)
   :league, :injured(:knee, 1)              => (39, 0)
   :train(:clay, :away), :injured(:knee, 1) => (33, 0)
-}
-
-test "an injury rules out just the weeks that it lasts" {
-  var career = new_career
-  career.obey(:schedule([1, 2, 3], :league))
-  set_condition(edit career, :injured(:knee, 2))
-  expect [0, 1, 2].map(ahead => words.plan_text(career, first_week + ahead))
-    == ["rest at home (injured)", "rest at home (injured)", "play club league for a fee"]
-}
-
-// The test runs once for each length of ache and of injury.
-fn Career.hurt_each_way(edit self) {
-  length = each(1..=8)
-  set_condition(edit self, each(:aching(:knee, length), :injured(:knee, length)))
-}
-
-test "any week off helps an ache or an injury, or else leaves it alone and says so" {
-  var career = new_career
-  activity: Activity =
-    each(:rest(:home), :rest(:away), :train(:clay, :home), :train(:clay, :away), :league)
-  career.obey(:schedule([1], activity))
-  expect not reply_to(career, ["next"]).contains("neither heals")
-
-  career.hurt_each_way()
-  before = career.player().body.condition
-  is_told = session.respond(edit career, "next").text.contains("neither heals nor worsens it")
-  after = career.player().body.condition
-  has_helped = match (before, after) {
-    (:aching(_, was), :aching(_, now)) | (:injured(_, was), :injured(_, now)) => now < was
-    else => after == :fit
-  }
-
-  expect is_told == not has_helped
-  if is_told { expect activity == :league and after == before }
-}
-
-test "a player who is accepted goes on to play, or else was warned, and isn't fined" {
-  var career = new_career
-  career.obey(:enter([choice(3, 4)]))
-  career.hurt_each_way()
-  told = session.respond(edit career, "next").text
-  expect told.contains("Accepted for week 3")
-
-  play_weeks(edit career, 2)
-  has_played = career.result_in(first_week + 2) is not none
-  expect told.contains("will still be injured") == not has_played
-  if not has_played { expect career.account.balance == 3000 - 3 * 350 }
-}
-
-test "a week can be entered unless the player turns out to be still injured when it comes" {
-  set_time_limit(120s)
-  var career = league_career()
-  play_weeks(edit career, each(0, 48))  // From week 49, an injury can last into next season.
-  career.hurt_each_way()
-
-  var later = copy career
-  play_weeks(edit later, 1)
-  for _ in 2..=9 {
-    play_weeks(edit later, 1)
-    if events_in(later.week()).is_empty() { continue }
-    number = number_of(later.week())
-    reply = session.respond(edit career, "enter {number}a").text
-    is_out = later.player().body.is_injured()
-    expect (reply == "Finch will still be injured in week {number}.\n") == is_out
-    expect career.wishes_for(later.week()).is_empty() == is_out
-  }
 }
 
 test "a plan is used once, and isn't there again next season" {

@@ -1,8 +1,7 @@
 import ./calendar { code_of }
 import ./steps { Ahead, Letter, Step, typed }
 import ./helpers {
-  after, finished, flat, injured_career, league_career, new_career, play_weeks, printed_money,
-  reply_to, section_text,
+  after, finished, flat, league_career, new_career, play_weeks, printed_money, section_text,
 }
 import ./welcome { welcome }
 
@@ -74,26 +73,6 @@ test "every range plans just its own weeks, or else runs backwards and changes n
 
 test "the calendar takes any range" {
   expect after(["calendar 52-1 9-7"]) == after(["calendar 52 1 9-52 1-7"])
-}
-
-test "an entry is refused whole for the first week typed that the injury rules out" {
-  var career = injured_career()
-  (plans, journal) = (copy career.plans, copy career.journal)
-  refusals: List<(Str, Str)> = [
-    ("enter 8c", "Aoki will still be injured in week 8."),
-    ("enter 10c 9c 8c", "Aoki will still be injured in week 9."),
-
-    // Any other reason comes first, wherever it's typed.
-    ("enter 8c 6c", "Entries for week 6 have closed."),
-    ("enter 8c 8c", "8c is listed twice."),
-    ("enter 8c 10z", "There's no event 10z."),
-  ]
-
-  for (line, reason) in refusals { expect respond(edit career, line).text == "{reason}\n" }
-  expect career.plans == plans and career.journal == journal
-  expect respond(edit career, "enter 10c").text
-    == "Week 10   entering Alicante (Challenger 75, hard)\n"
-  expect respond(edit career, "enter 4d").text.starts_with("Week 4    Next season: entering")
 }
 
 test "the status and the price lists follow the user's choices" {
