@@ -20,6 +20,23 @@ pub fn planned_engagement(career: Career, week: Week) -> Engagement {
   if likely is some(wish) { :tournament(wish.event) } else { career.engagement(week) }
 }
 
+// Passes on the itinerary of each week from this one to `last`, and returns where they end.
+fn follow_plan(career: Career, last: Week, visit: fn(Week, Itinerary)) -> Location {
+  var location = career.location
+  for week in career.week()..=last {
+    itinerary = career.itinerary(week, planned_engagement(career, week), location)
+    visit(week, itinerary)
+    location = itinerary.location
+  }
+
+  location
+}
+
+// Returns where the current plans put the player just before a week.
+pub fn location_before(career: Career, week: Week) -> Location {
+  follow_plan(career, week - 1, (_, _) => {})
+}
+
 // Returns what the week leaves in the bank, if the player loses their first match.
 fn worst_income(career: Career, week: Week, itinerary: Itinerary) -> Int {
   // No prize is counted from an event that the calendar says is out of reach.
@@ -41,19 +58,16 @@ fn worst_income(career: Career, week: Week, itinerary: Itinerary) -> Int {
   bills + tier.prize(if is_direct { first_round(tier) } else { :qualifying_1 })
 }
 
-// Where the player sets out `from` in a week, what it adds to the bank, and the balance after it.
-pub data Forecast { week: Week, from: Location, net: Int, cash: Int }
+// What a week adds to the bank, and the balance that it leaves.
+pub data Forecast { week: Week, net: Int, cash: Int }
 
-// Returns one for each week from this one to `last`.
 pub fn forecasts_through(career: Career, last: Week) -> List<Forecast> {
-  var forecasts = List<Forecast>(), from = career.location, cash = career.account.balance
-  for week in career.week()..=last {
-    itinerary = career.itinerary(week, planned_engagement(career, week), from)
+  var forecasts = List<Forecast>(), cash = career.account.balance
+  _ = follow_plan(career, last, (week, itinerary) => {
     net = worst_income(career, week, itinerary)
     cash += net
-    forecasts.push(Forecast { week, from, net, cash })
-    from = itinerary.location
-  }
+    forecasts.push(Forecast { week, net, cash })
+  })
 
   forecasts
 }

@@ -3,11 +3,11 @@ import unicode
 import ./calendar { Week, WeekNumber, code_of, events_in, number_of, town_of, weeks_in_year }
 import ./career { Career }
 import ./defense
-import ./forecasts { first_ruin, forecasts_through, planned_engagement }
+import ./forecasts { first_ruin, forecasts_through, location_before, planned_engagement }
 import ./money { dollars }
 import ./prospects { latest_cut, prospect_in }
 import ./tour { deadline_weeks }
-import ./travel { Location }
+import ./travel
 import ./words
 
 const calendar_weeks = 4
@@ -21,8 +21,7 @@ pub fn calendar_page(career: Career, numbers: [WeekNumber]) -> Text {
     weeks = open.filter(week => not events_in(week).is_empty()).first_items(calendar_weeks)
   }
 
-  ahead = forecasts_through(career, weeks.max() else career.week())
-  weeks.map(week => week_page(career, week, ahead[week - career.week()].from)).join("") + """
+  weeks.map(week => week_page(career, week)).join("") + """
 
     Cut is the lowest ranking that got into the main draw / into qualifying: last
     year's, until entries close. You is what that would mean at {words.ordinal(career.rank())}, or
@@ -31,7 +30,7 @@ pub fn calendar_page(career: Career, numbers: [WeekNumber]) -> Text {
     """
 }
 
-fn week_page(career: Career, week: Week, from: Location) -> Text {
+fn week_page(career: Career, week: Week) -> Text {
   var title = words.week_name(week, career.week())
   if not career.is_open(week) { title.add(", entries closed") }
   if defense.to_defend(career, week) is some(result) {
@@ -40,6 +39,7 @@ fn week_page(career: Career, week: Week, from: Location) -> Text {
 
   if events_in(week).is_empty() { return "\nNo tournaments in {title}.\n" }
 
+  from = location_before(career, week)
   var rows: List<List<Text>> = [["", "", "", "", "Cut", "You", "Fare"]]
   for index, event in events_in(week) {
     cut = latest_cut(career, week, index)

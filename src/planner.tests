@@ -6,7 +6,7 @@ import ./helpers {
 }
 import ./orders { Activity, Choice }
 import ./tiers { first_round }
-import ./travel { Style }
+import ./travel { Location, Style }
 
 test "the calendar skips to the weeks that can be entered, and marks the chosen events" {
   var career = new_career
@@ -322,10 +322,9 @@ test "whatever is entered, the plan has the first choice that the calendar allow
 
     page = plan_page(career)
     row = page.lines()[ahead + 1]
-    origins = forecasts_through(career, week + 1).map(forecast => forecast.from)
-    trip = career.trip(origins[ahead], place)
+    trip = career.trip(location_before(career, week), place)
     expect row.contains("  {text}  ")
     expect printed_money(row)[0] == prize - trip.fare - trip.hotel - 350
-    expect origins[ahead + 1] == place
+    expect location_before(career, week + 1) == place
   })
 }
