@@ -35,6 +35,9 @@ pub fn respond(edit career: Career, line: Str) -> Reply {
 }
 
 fn answer(edit career: Career, command: Command) -> Text fails Refusal {
+  // A command that's refused changes nothing, so a refusal never hides a week that was played.
+  claim if fails { identical(career, old career) }
+
   match command {
     :order(order) => carry_out(edit career, order)
     :schedule(ranges, activity) => schedule(edit career, ranges, activity)
@@ -138,6 +141,8 @@ fn plans_text(career: Career, numbers: [WeekNumber]) -> Text {
 fn play_on(edit career: Career, weeks: Int) -> Text {
   var text = ""
   for week in 1..=weeks {
+    invariant identical(career, old career) or career.ending() is none
+
     text.add(carry_out(edit career, :play_week))
     if career.ending() is some(ending) { return text + history.farewell(career, ending) }
     if career.has_just_ended_season() {

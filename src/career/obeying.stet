@@ -9,6 +9,9 @@ pub fn Career.obey(edit self, order: Order, is_replay: Bool = false) fails Refus
   // An order that's refused changes nothing.
   claim if fails { identical(self, old self) }
 
+  // A week can always be played, until the career is over.
+  claim if order == :play_week and (old self).ending() is none { succeeds }
+
   // A new entry is never taken for a week that an injury rules out.
   claim if succeeds and not is_replay and order is :enter(choices) {
     every choice in choices { not @is_injured_in(@week_numbered(choice.week)) }
