@@ -1,118 +1,118 @@
 # Defending the Points
 
-A tennis management game for the terminal. Your player is 24, ranked 200th and down to $3,000, and
-every ranking point expires a year after it was won. You choose the tournaments, travel, coaching
-and rest, two weeks before you know who else has entered. A tour of 500 players plays every draw
-around you. Climb as high as you can in ten seasons, without going broke.
+This is a tennis management game for the terminal. Your player is 24, ranked 200th and down to
+$3,000, and every ranking point expires a year after it was won. You choose the tournaments, travel,
+coaching and rest before you know who else has entered, and a tour of 500 players plays every draw
+around you. The aim is to climb as high as you can before you retire at 34. The career ends sooner if
+a week leaves you more than $4,000 overdrawn.
 
-## Playing
+## A first game
 
-Build it with `stet build`, and then:
+Build the game and start it. The same seed always gives the same tour.
 
-    tmp/main my-career    # saves after every command, and resumes if the file is there
-    tmp/main --seed 1     # a repeatable tour, not saved
+    stet build
+    tmp/main --seed 1
 
-If the file goes missing while you play, your next command writes it again, even if that's `quit`.
+Type these commands, one on each line. They hire a coach, train for two weeks, enter tournaments in
+Australia and play the first three weeks.
 
-Type one command on each line. `help` lists them and `rules` explains the game. This opening hires a
-coach, trains for two weeks and goes to Australia:
-
-    calendar
     coach club
     train 1-2 hard
     enter 3e 4d 5a 5d
-    plan
     next 3
-    points
 
-`enter 5a 5d` asks for event a in week 5, and for d if you miss a's cut. `enter 5a!` only takes a
-place in the main draw. Each week's bulletin has your matches, ranking, aches and cash, and the
-points that are about to expire.
+Each week ends with a bulletin. This is the third:
 
-`plan` shows what your plans will cost, if last year's cuts hold and you lose each first match. For
-each week it supposes the first of your choices that `calendar` says you'd get, or else a week at
-home. Your entries still go to the deadline as you typed them. If a week could leave you more than
-$4,000 overdrawn, which ends the career, `plan` says so, and `next N` stops before it unless it's the
-first week of the run.
+    == Season 1, week 3 ============================================================
+    Finch     Canberra (Challenger 75, hard)
+              R32: lost to Linus Nyberg (SWE, 346) 3-6 6-4 2-6
+              No points.
+    Titles    Brisbane (Tour 250): Cesar Salinas (MEX, 37)
+              Pune (Tour 250): Karan Joshi (IND, 115)
+    Ranking   210th, down 10, with 193 points (-13). Expired: 13 from last year's
+              Pune.
+    Expiring  13 in week 7 (Cordoba), 25 in week 9 (Rio de Janeiro). With no new
+              points, that leaves 155, or about 243rd.
+    Body      A little tired (fatigue 27 of 100). No aches.
+    Cash      -$588, after prize money +$700, fares -$1,088, hotel -$400, coach
+              -$250, rent and kit -$350.
+              OVERDRAWN. The career is over if a week ends below -$4,000.
+    Entries   Accepted for week 5: Melbourne (Major, hard), qualifying, missing the
+              main draw by 88.
 
-`worth 5a` shows what each finish in an event would pay, and what it would do to your points and
-your ranking. `worth 5a!` starts from the main draw, even if you'd expect to have to qualify.
+Finch won nothing to replace last year's 13 points, and has dropped ten places. The account is
+overdrawn too, but even a first loss at Melbourne will pay $5,500.
 
-`goal 22a!` aims for that event's main draw, and `goal 22a` for any place in it. A goal enters
-nothing. It says how many points last year's cut takes today, and how many you'll have left at the
-deadline. If that's too few, it says how far you'd have to go in the events that you've planned.
-`goal` shows it again, and `goal none` drops it. Each bulletin shows it too, until the entries close
-and you're told whether you made the cut. It warns you if you haven't entered, have entered only the
-main draw when any place would do, or have put another event first. `next N` then stops at the
-deadline.
+That game isn't saved. To keep a career, give it a file, as in `tmp/main my-career`. The game then
+saves after every command, and resumes from that file the next time.
 
-`undo` takes back your last command as if you had never typed it, and returns any signing fee. Type
-it again for the one before. It passes over commands that only show something or were refused, and
-it works after you quit and resume. There's no redo. It can't take back `next`, a withdrawal after
-the deadline, or anything that came before one of those.
+## How to play
+
+Your ranking comes from the total of your best 18 results in the last 52 weeks. A tie goes to the
+best single result, then to fewer events, and then to a fixed order of the players. Entries close on
+the Monday two weeks before a tournament. Your ranking on that day decides whether you get into the
+main draw, have to qualify or are turned down. The lowest ranking that gets in is called the cut.
+
+- `calendar` shows the coming events, last year's cuts and whether you'd get in. An event's name is
+  its week and a letter, such as 5a.
+- `enter 5a 5d` asks for 5a, and for 5d if you miss 5a's cut. `enter 5a!` only takes a place in the
+  main draw. `withdraw 5` cancels the week's entry.
+- `rest 6`, `train 7-8 clay` and `league 9` plan weeks off the tour. The league pays cash but no
+  points. `coach` and `travel` show what coaches and better travel cost.
+- `plan` shows what your plans will cost, if last year's cuts hold and you lose each first match. It
+  warns you of a week that could end the career.
+- `worth 5a` shows what each finish would pay, and what it would do to your points and your ranking.
+- `goal 22a` aims for a place in that event, and `goal 22a!` for its main draw. A goal enters nothing,
+  but each bulletin then says what it will take. `goal` shows it, and `goal none` drops it.
+- `next` plays a week. `next 8` plays up to eight, and stops early if something needs your attention.
+- `undo` takes back your last change and returns any signing fee, and you can type it again to go
+  further back. It can't take back `next`, a withdrawal after the deadline, or anything before those.
+
+`help` lists the other commands, and `rules` explains the game and what each event pays.
 
 ## What's proved
-Each proof is about what the game works out. Reading what you type, printing the answer, and saving
-and resuming are only tested, for every rule here.
 
-- **Points.** A player's points are always exactly the total of their best 18 results from the last
-  52 weeks. Each week adds just the result that they earned, with the points for the round that they
-  reached. Only a rival's results can be wiped, and only at a season's end. The tables of points, the
-  name of each round, and which rivals retire are only tested.
-- **Rankings.** Everyone is ranked once, and never below a player with fewer points. A tie goes to
-  the best single result, then to fewer events, then to a fixed order of the players.
-- **Entry.** Lists close two weeks ahead, on that Monday's rankings. From the top down, each player
-  gets the first of their choices that still has room, and no list is overfilled. Your choices are
-  the ones in your plan. What the rivals choose is only tested.
-- **After the deadline.** A list keeps its order until it's played, and nobody joins it. Only an
-  injury or your own `withdraw` takes anyone off. A qualifier can then move into the main draw, even
-  one who's ranked below a player who was turned down.
-- **Cuts.** A published cut is the ranking of the last player in at the deadline. The number of
-  places that you are from the main draw is exact.
-- **Draws.** Each week, a player plays only in the tournament whose list they're on, and gets one
-  result. The top of the list skips qualifying, and the rest have to qualify. A tournament with any
-  entrants has one champion, who lost no match. Everyone else lost exactly one, and played no more
-  after it. Seeding, byes and scores are only tested.
-- **Cash.** Each week's statement starts where the last one ended and ends at your balance, and its
-  lines explain the whole difference. That each charge and prize is the right amount is only tested.
-- **Hidden entries.** You can't see who has entered while you can still enter. The week has no list
-  or new cuts until its entries close, and no command plays ahead in secret to find them out. That
-  `calendar` shows the right week's cuts is only tested.
-- **Refused commands.** A command that's refused changes nothing. `enter` is refused if it lists a
-  choice twice, or names a week that your injury rules out. A range that runs into next season, such
-  as `rest 50-2`, is refused if it has more than 13 weeks, or if its last week has yet to be played
-  this season. Which weeks an injury rules out, the other refusals, and that a good command is
-  accepted are only tested.
-- **Places that are counted on.** `plan` counts no prize, and a goal no points, from an event where
-  `calendar` says "out". Where it says "qualify", both start you in qualifying, and until the entries
-  close, only if you've asked for it without a `!`. That they pick the first choice that's allowed,
-  and that `calendar`'s word follows from the cut, are only tested.
-- **Worth.** If you start in the draw that `worth` or `goal` supposed, and finish as it supposed, you
-  earn just the points that it supposed. Which draw `worth` picks, and the totals and ranks that they
-  forecast, are only tested.
-- **Goals.** The points that a cut "takes" are the fewest that would rank that high today, whichever
-  way a tie went. Setting or dropping a goal changes no result, entry or cash. A goal stays until you
-  replace, drop or undo it, or its entries close. Which cut and events it uses, the points that
-  you'll have left, the "Enough" lines, and whether it says that you made the cut are only tested.
-- **Undo.** `undo` leaves your career exactly as it was before your last change, and you can keep
-  going back. Any change can be undone, except playing a week or withdrawing after the deadline, and
-  those also make everything before them final. `undo` never changes the date, the rankings, a closed
-  list or the last statement.
-- **Injuries.** A week only ends in an injury for a player who already had an ache, and played that
-  week. Working out who played is only tested.
+These proofs are about what the game works out, and not about how it's read, printed or saved.
+
+- A player's points are exactly the total of their best 18 results from the last 52 weeks. Each week
+  adds just the result that they earned, and yours are never wiped.
+- Everyone is ranked once, in order of points, and ties are settled as described above.
+- From the top of the deadline's rankings down, each player gets their first choice that has room.
+  Each cut, and your distance from the main draw, is exact.
+- A week has no entry list while you can still enter it, and no command plays ahead to see one.
+- A closed list keeps its order and gains nobody. Only an injury or your own withdrawal takes anyone
+  off it.
+- Nobody plays two tournaments in one week, and only the top of a list skips qualifying. A draw with
+  any players has one unbeaten champion, and everyone else in it loses once and plays no more.
+- Each week's statement lists amounts that add up to the whole change in your cash.
+- A refused command changes nothing. You can't list a choice twice, enter a week that's marked as
+  lost to injury, or plan a backward range such as `rest 9-7`.
+- `plan` and `goal` count on no event where `calendar` says "out", and on no main draw where it says
+  "qualify".
+- If you start and finish an event as `worth` or `goal` supposed, you earn the points that it supposed.
+- The points that a goal's cut "takes" are the fewest that would be sure of that ranking today. A goal
+  changes no result, entry or cash, and it stays until you change it or its entries close.
+- `undo` gives back exactly the career that you had, within the limits described above.
+- An injury only comes to a player who already has an ache, in a week with a match.
 
 ## What's only tested
-The rest is only tested: the calendar, forecasts, coaching, travel, fatigue, when `next` stops, how a
-career ends, and saving. The bulletin, `history` and the calendar's cuts are checked in every week
-of one season that has titles and injuries, against figures that the tests work out for themselves.
-The cash in `plan` is checked by playing the plans out, and so is the bulletin's warning that an
-injury rules out a week that you've been accepted for. The totals in `worth` and `goal` are checked
-by playing a season's events out, and a season has to go the same with them as without.
-That only the first week of a `next N` can break you is tried from every Monday of a season, with
-random savings and spending. Two games take random turns on one save, which is deleted as they play.
-A game with `undo` typed at random has to go the same as one without the commands that were undone.
-Saves from earlier builds have to load, even with orders that are now refused, and a refused
-command has to leave the save as it was. One script plays all ten seasons through the built program.
 
-The proofs don't rule out a crash. Indexes and arithmetic that aren't proved safe are checked at run
-time.
+Everything else is only tested. That includes:
+
+- Reading commands, printing the screens, and saving and resuming, even from an earlier build's save.
+- The calendar, the tables of points, and the size of each prize and bill.
+- What the rivals enter and when they retire, and the seeding, byes, rounds' names and scores.
+- Coaching, travel and fatigue, counting a player's matches, and which weeks an injury rules out.
+- Whether `calendar` says "direct", "qualify" or "out", and the rest of what `plan`, `worth` and `goal`
+  say, such as their cash, totals, ranks and advice.
+- The other refusals, that good entries and plans are accepted, when `next` stops early, and how a
+  career ends.
+
+The proofs don't rule out a crash, though one test plays all ten seasons through the built game.
+
+## Working on the code
+
+Start at src/session.stet, which answers each line. The user's career is in src/career.stet and
+src/career/, and the rest of the tour is in src/tour.stet. Tests are beside their code, or are named
+for their topic, and they share src/helpers.tests. NOTES.md has the finer rules, and `sh .ci/run` runs
+all the proofs and tests.

@@ -73,6 +73,19 @@ test "a finished career resumes at its verdict, and another seed leaves its save
   })
 }
 
+const readme: Str = embed "../README.md"
+
+test "the README's first game runs as shown" with scenarios {
+  blocks = readme.split_text("\n\n")
+    .filter(block => block.starts_with("    "))
+    .map(block => block.lines().map(line => "{line[4..]}\n").join(""))
+  [start, input, bulletin] = blocks else panic("the README has three indented blocks")
+  expect start.ends_with("tmp/main --seed 1\n")
+  with_game(() => {
+    expect run_command("--seed 1", input).stdout.contains(bulletin)
+  })
+}
+
 test "a resumed career goes on just as if it had never stopped" with scenarios {
   set_time_limit(120s)
   with_game(() => {
