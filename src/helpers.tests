@@ -2,7 +2,7 @@
 import ./calendar { Week, events_in, number_of }
 import ./career { Career, first_week }
 import ./entries { Wish }
-import ./orders { Choice, Order }
+import ./orders { Choice }
 import ./ranking { Result }
 import ./session
 import ./welcome { welcome }

@@ -1,4 +1,4 @@
-import ./helpers { flat, for_each_week, league_career, new_career, play_weeks, section_text }
+import ./helpers { flat, for_each_week, league_career, play_weeks, section_text }
 
 test "a season that's spent in the league ends with no points, and is listed once" {
   var career = league_career()
