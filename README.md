@@ -75,7 +75,7 @@ main draw, have to qualify or are turned down. The lowest ranking that gets in i
 These proofs are about what the game works out, and not about how it's read, printed or saved.
 
 - A player's points are exactly the total of their best 18 results from the last 52 weeks. Each week
-  adds just the result that they earned, and yours are never wiped.
+  adds just the result that they earned, and only a rival's record can be wiped.
 - Everyone is ranked once, in order of points, and ties are settled as described above.
 - From the top of the deadline's rankings down, each player gets their first choice that has room.
   Each cut, and your distance from the main draw, is exact.
@@ -85,8 +85,8 @@ These proofs are about what the game works out, and not about how it's read, pri
 - Nobody plays two tournaments in one week, and only the top of a list skips qualifying. A draw with
   any players has one unbeaten champion, and everyone else in it loses once and plays no more.
 - Each week's statement lists amounts that add up to the whole change in your cash.
-- A refused command changes nothing. You can't list a choice twice, enter a week that's marked as
-  lost to injury, or plan a backward range such as `rest 9-7`.
+- A refused command changes nothing. You can't list a choice twice, enter a week that your injury
+  rules out, or plan a backward range such as `rest 9-7`.
 - `plan` and `goal` count on no event where `calendar` says "out", and on no main draw where it says
   "qualify".
 - If you start and finish an event as `worth` or `goal` supposed, you earn the points that it supposed.
@@ -103,8 +103,8 @@ Everything else is only tested. That includes:
 - The calendar, the tables of points, and the size of each prize and bill.
 - What the rivals enter and when they retire, and the seeding, byes, rounds' names and scores.
 - Coaching, travel and fatigue, counting a player's matches, and which weeks an injury rules out.
-- Whether `calendar` says "direct", "qualify" or "out", and the rest of what `plan`, `worth` and `goal`
-  say, such as their cash, totals, ranks and advice.
+- Which cuts `calendar` shows, and whether it says "direct", "qualify" or "out".
+- The rest of what `plan`, `worth` and `goal` say, such as their cash, totals, ranks and advice.
 - The other refusals, that good entries and plans are accepted, when `next` stops early, and how a
   career ends.
 
